@@ -1,0 +1,51 @@
+// Skies written as text, a band to a line, so that a test can show what it's about.
+//
+// A dot is an empty tile, and F, H, D and O are a farm, a home, a dock and an observatory. A
+// capital faces north, and a small letter faces south.
+import ./district { Climate, District, Facing, Kind }
+import ./sky { Band, Sky, Speed, Spot, column_count, row_count }
+
+const climates: List<Climate> = [:sunlit, :sheltered, :clear, :squally, :sunlit]
+const speeds: List<Speed> = [1, -1, 2, -3, 3]
+
+// Lines and tiles that are left off the end are empty.
+pub fn sketch(lines: [Str]) -> Sky {
+  var drawn = Sky {
+    bands: List.filled_by(row_count, row => Band { climate: climates[row], speed: speeds[row] }),
+  }
+
+  for row, line in lines {
+    for column, letter in line.bytes {
+      kind = kind_of(letter) else continue
+      facing: Facing = if letter is 'A'..='Z' { :north } else { :south }
+      drawn.put(Spot { row, column }, District { id: row * column_count + column, kind, facing })
+    }
+  }
+
+  drawn
+}
+
+// A sky made from generated values. Each district gets an id of its own.
+pub fn scattered(placed: [(Spot, District)]) -> Sky {
+  var drawn = sketch([])
+  for id, (spot, found) in placed { drawn.put(spot, District { ..found, id }) }
+  drawn
+}
+
+table kind_of(letter: u8) -> Kind? {
+  'F' or 'f' => :farm
+  'H' or 'h' => :home
+  'D' or 'd' => :dock
+  'O' or 'o' => :observatory
+  else       => none
+}
+
+pub fn lines_of(drawn: Sky) -> List<Text> {
+  drawn.bands.map(band => band.tiles.map(letter_of).join(""))
+}
+
+fn letter_of(tile: District?) -> Text {
+  found = tile else return "."
+  letter = found.kind.label[..1]
+  if found.facing == :north { letter } else { letter.lower_ascii() }
+}
