@@ -46,6 +46,15 @@ pub fn District.stock(self, good: Good) -> Int {
 
 pub fn District.room_for(self, good: Good) -> Int { capacity(@kind, good) - @stock(good) }
 
+pub fn District.with_more(self, good: Good, crates: Int) -> District {
+  match good {
+    :food => District { ..self, food: @food + crates }
+    :lenses => District { ..self, lenses: @lenses + crates }
+  }
+}
+
+pub fn District.emptied(self) -> District { District { ..self, food: 0, lenses: 0 } }
+
 // Every district has a door at each end. A dock also has one on both sides, and the others only on
 // the side that they face.
 pub fn District.has_door(self, side: Facing) -> Bool { @kind == :dock or @facing == side }

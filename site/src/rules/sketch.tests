@@ -2,8 +2,8 @@
 //
 // A dot is an empty tile, and F, H, D and O are a farm, a home, a dock and an observatory. A
 // capital faces north, and a small letter faces south.
-import ./district { Climate, District, Facing, Kind }
-import ./sky { Band, Sky, Speed, Spot, column_count, row_count }
+import ./district { Climate, District, Facing, Good, Kind }
+import ./sky { Band, Column, Row, Sky, Speed, Spot, column_count, row_count }
 
 const climates: List<Climate> = [:sunlit, :sheltered, :clear, :squally, :sunlit]
 const speeds: List<Speed> = [1, -1, 2, -3, 3]
@@ -30,6 +30,16 @@ pub fn scattered(placed: [(Spot, District)]) -> Sky {
   var drawn = sketch([])
   for id, (spot, found) in placed { drawn.put(spot, District { ..found, id }) }
   drawn
+}
+
+pub fn stock_up(edit drawn: Sky, row: Row, column: Column, good: Good, crates: Int) {
+  found = drawn.at(Spot { row, column }) else panic("there's no district there")
+  drawn.put(Spot { row, column }, found.with_more(good, crates))
+}
+
+// What each district has of a good, in reading order.
+pub fn stocks(drawn: Sky, good: Good) -> List<Int> {
+  drawn.bands.flat_map(band => band.tiles.filter_map(tile => tile?.stock(good)))
 }
 
 table kind_of(letter: u8) -> Kind? {

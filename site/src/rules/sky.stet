@@ -32,6 +32,21 @@ pub fn east_of(column: Column, steps: Int) -> Column {
   (column + steps).floor_mod(column_count)
 }
 
+pub fn Spot.beside(self, steps: Int) -> Spot { Spot { ..self, column: east_of(@column, steps) } }
+
+pub fn Spot.index(self) -> Int { @row * column_count + @column }
+
+// Every tile, in reading order.
+pub fn all_spots() -> List<Spot> {
+  claim result.size == row_count * column_count
+  claim every spot: Spot { result[spot.index()] == spot }
+
+  List.filled_by(row_count * column_count, index => Spot {
+    row: index / column_count,
+    column: index % column_count,
+  })
+}
+
 pub spec fn crates_in(tile: District?, good: Good) -> Int {
   if tile is some(district) { district.stock(good) } else { 0 }
 }

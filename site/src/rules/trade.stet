@@ -1,0 +1,181 @@
+// How goods cross from one district to another.
+import ./district { District, Good, Kind, capacity }
+import ./sky { Sky, Spot, all_spots, east_of, row_count }
+
+// Goods go from those who make them, through docks, to those who use them. This is how far along
+// that road a kind of district is. One that has nothing to do with a good has no room for it.
+table stage(kind: Kind, good: Good) -> Int {
+  :farm | :food   => 0
+  :home | :lenses => 0
+  :dock | _       => 1
+  _     | _       => 2
+}
+
+// Districts of one kind share, until neither has two crates more than the other.
+fn would_take(taker: District, giver: District, good: Good) -> Bool {
+  if giver.stock(good) == 0 or taker.room_for(good) == 0 { return false }
+  if giver.kind == taker.kind { return giver.stock(good) >= taker.stock(good) + 2 }
+  stage(giver.kind, good) < stage(taker.kind, good)
+}
+
+// Two districts are side by side in a band, or else one is straight above the other, and each has
+// a door on the side between them.
+pub spec fn are_aligned(sky: Sky, a: Spot, b: Spot) -> Bool {
+  first = sky.at(a) else return false
+  second = sky.at(b) else return false
+  if a.row == b.row { return (a.column - b.column).abs() is 1 | 11 }
+  a.column == b.column
+    and (b.row == a.row + 1 and first.has_door(:south) and second.has_door(:north)
+      or b.row == a.row - 1 and first.has_door(:north) and second.has_door(:south))
+}
+
+// The districts whose doors line up with this one's. Those in other bands come first, so they win
+// a tie, since they're about to slide away.
+pub fn partners(sky: Sky, spot: Spot) -> List<Spot> {
+  claim every other: Spot { result.has(other) == are_aligned(sky, spot, other) }
+
+  var found = List<Spot>()
+  here = sky.at(spot) else return found
+  if spot.row > 0 and here.has_door(:north) {
+    above = Spot { ..spot, row: spot.row - 1 }
+    if sky.at(above) is some(there) and there.has_door(:south) { found.push(above) }
+  }
+
+  if spot.row < row_count - 1 and here.has_door(:south) {
+    below = Spot { ..spot, row: spot.row + 1 }
+    if sky.at(below) is some(there) and there.has_door(:north) { found.push(below) }
+  }
+
+  if sky.at(spot.beside(-1)) is not none { found.push(spot.beside(-1)) }
+  if sky.at(spot.beside(1)) is not none { found.push(spot.beside(1)) }
+  found
+}
+
+fn stock_at(sky: Sky, spot: Spot, good: Good) -> Int { sky.at(spot)?.stock(good) else 0 }
+
+fn is_wanted(sky: Sky, from: Spot, to: Spot, good: Good) -> Bool {
+  giver = sky.at(from) else return false
+  taker = sky.at(to) else return false
+  would_take(taker, giver, good)
+}
+
+spec fn may_cross(sky: Sky, from: Spot, to: Spot, good: Good) -> Bool {
+  are_aligned(sky, from, to) and is_wanted(sky, from, to, good)
+}
+
+// Nobody else who could have this crate has less of the good in store.
+spec fn is_first_in_line(sky: Sky, from: Spot, to: Spot, good: Good) -> Bool {
+  may_cross(sky, from, to, good) and every other: Spot {
+    if may_cross(sky, from, other, good) { stock_at(sky, to, good) <= stock_at(sky, other, good) }
+  }
+}
+
+fn neediest(sky: Sky, from: Spot, good: Good) -> Spot? {
+  claim if result is some(to) { is_first_in_line(sky, from, to, good) }
+  claim if result is none {
+    every to: Spot { not may_cross(sky, from, to, good) }
+  }
+
+  partners(sky, from)
+    .filter(to => is_wanted(sky, from, to, good))
+    .min_by(to => stock_at(sky, to, good))
+}
+
+// The same district is on every tile, whatever has happened to its store.
+pub spec fn have_same_districts(a: Sky, b: Sky) -> Bool {
+  every spot: Spot {
+    a.at(spot).map(it => it.emptied()) == b.at(spot).map(it => it.emptied())
+  }
+}
+
+// Every crate that moves is moved here, so every caller has to prove that it goes to the right
+// district.
+fn hand_over(edit sky: Sky, crossing: Crossing) {
+  proved require is_first_in_line(sky, crossing.from, crossing.to, crossing.good)
+  claim have_same_districts(sky, old sky)
+  claim every good: Good { sky.crates(good) == (old sky).crates(good) }
+  claim every spot: Spot {
+    every good: Good {
+      stock_at(sky, spot, good) == stock_at(old sky, spot, good) + crossing.change_at(spot, good)
+    }
+  }
+
+  Crossing { from, to, good, .. } = crossing
+  giver = sky.at(from) else panic("a crate can only leave a district")
+  taker = sky.at(to) else panic("a crate can only go to a district")
+  sky.put(from, giver.with_more(good, -1))
+  sky.put(to, taker.with_more(good, 1))
+}
+
+// One crate's trip through one pair of doors. Each district sends at most one crate of each good
+// in a wave.
+pub data Crossing { from: Spot, to: Spot, good: Good, wave: Int }
+
+pub spec fn Crossing.change_at(self, spot: Spot, good: Good) -> Int {
+  if good != @good { 0 } else if spot == @to { 1 } else if spot == @from { -1 } else { 0 }
+}
+
+// These crossings were all through aligned doors, and they explain every change to a store.
+pub spec fn accounts_for(crossings: [Crossing], before: Sky, after: Sky) -> Bool {
+  have_same_districts(before, after)
+    and (every crossing in crossings { are_aligned(before, crossing.from, crossing.to) })
+    and every spot: Spot {
+      every good: Good {
+        stock_at(after, spot, good)
+          == stock_at(before, spot, good)
+            + crossings.sum(crossing => crossing.change_at(spot, good))
+      }
+    }
+}
+
+// This district has nobody to send the good to.
+spec fn is_spent(sky: Sky, from: Spot, good: Good) -> Bool {
+  every to: Spot { not may_cross(sky, from, to, good) }
+}
+
+spec fn is_settled(sky: Sky) -> Bool {
+  every from: Spot { is_spent(sky, from, :food) and is_spent(sky, from, :lenses) }
+}
+
+// Each district in turn, from the northwest, sends one crate of each good if anyone will take it.
+fn send_wave(edit sky: Sky, wave: Int) -> List<Crossing> {
+  claim accounts_for(result, old sky, sky)
+  claim every good: Good { sky.crates(good) == (old sky).crates(good) }
+  claim if result.is_empty() { is_settled(sky) }
+
+  var crossings = List<Crossing>()
+  for index, from in all_spots() {
+    invariant if crossings.is_empty() {
+      sky == old sky and every spot: Spot {
+        if spot.index() < index { is_spent(sky, spot, :food) and is_spent(sky, spot, :lenses) }
+      }
+    }
+
+    send_crate(edit sky, edit crossings, from, :food, wave)
+    send_crate(edit sky, edit crossings, from, :lenses, wave)
+  }
+
+  crossings
+}
+
+fn send_crate(edit sky: Sky, edit crossings: List<Crossing>, from: Spot, good: Good, wave: Int) {
+  to = neediest(sky, from, good) else return
+  crossing = Crossing { from, to, good, wave }
+  hand_over(edit sky, crossing)
+  crossings.push(crossing)
+}
+
+// Passes crates along, a wave at a time, until none can go any further.
+pub fn trade(edit sky: Sky) -> List<Crossing> {
+  claim accounts_for(result, old sky, sky)
+  claim every good: Good { sky.crates(good) == (old sky).crates(good) }
+  claim is_settled(sky)
+
+  var crossings = List<Crossing>(), wave = 0
+  loop {
+    sent = send_wave(edit sky, wave)
+    if sent.is_empty() { return crossings }
+    crossings.append(sent)
+    wave += 1
+  }
+}
