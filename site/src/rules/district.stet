@@ -21,6 +21,8 @@ pub table Kind | label: Str    | cost: Int | needs: Climate? {
   observatory  | "Observatory" | 6         | :clear
 }
 
+pub fn Kind.works_in(self, climate: Climate) -> Bool { @needs is none or @needs == climate }
+
 // How many crates of a good a district has room for.
 pub table capacity(kind: Kind, good: Good) -> Int {
   :farm        | :food   => 8

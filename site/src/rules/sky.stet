@@ -86,6 +86,13 @@ pub spec fn Sky.crates(self, good: Good) -> Int {
   @bands.sum(band => band.tiles.sum(tile => crates_in(tile, good)))
 }
 
+// The same district is on every tile, whatever has happened to its store.
+pub spec fn have_same_districts(a: Sky, b: Sky) -> Bool {
+  every spot: Spot {
+    a.at(spot).map(it => it.emptied()) == b.at(spot).map(it => it.emptied())
+  }
+}
+
 pub fn Sky.slid(self) -> Sky {
   claim every row: Row { result.bands[row] == @bands[row].slid() }
   claim every good: Good { result.crates(good) == @crates(good) }

@@ -1,6 +1,6 @@
 // How goods cross from one district to another.
-import ./district { District, Good, Kind, capacity }
-import ./sky { Sky, Spot, all_spots, east_of, row_count }
+import ./district { District, Good, Kind }
+import ./sky { Sky, Spot, all_spots, have_same_districts, row_count }
 
 // Goods go from those who make them, through docks, to those who use them. This is how far along
 // that road a kind of district is. One that has nothing to do with a good has no room for it.
@@ -79,13 +79,6 @@ fn neediest(sky: Sky, from: Spot, good: Good) -> Spot? {
   partners(sky, from)
     .filter(to => is_wanted(sky, from, to, good))
     .min_by(to => stock_at(sky, to, good))
-}
-
-// The same district is on every tile, whatever has happened to its store.
-pub spec fn have_same_districts(a: Sky, b: Sky) -> Bool {
-  every spot: Spot {
-    a.at(spot).map(it => it.emptied()) == b.at(spot).map(it => it.emptied())
-  }
 }
 
 // Every crate that moves is moved here, so every caller has to prove that it goes to the right

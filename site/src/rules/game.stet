@@ -1,0 +1,129 @@
+// A game in play: the player's moves, and the order of a turn.
+import ./district { District, Facing, Good, Kind }
+import ./sky { Sky, Spot, have_same_districts }
+import ./storm { Storm }
+import ./trade { Crossing, accounts_for, trade }
+import ./work { Work, work }
+
+pub const door_cost = 1
+
+// How a game begins and ends. With no goal, it goes on to its last turn.
+pub data Setup { sky: Sky, storm: Storm, coins: Size, goal: Int?, last_turn: Size }
+
+pub type Move = moor(Spot, Kind, Facing) | turn_door(Spot) | salvage(Spot) | end_turn
+pub type Refusal = game_over | out_of_reach | taken | too_poor | nothing_there | no_door_to_turn
+pub type Outcome = playing | won | out_of_time
+
+// Each stage of a turn, so that the page can play it back and a forecast can look inside it.
+pub data Report {
+  before: Sky,
+  slid: Sky,
+  blown: Sky,
+  traded: Sky,
+  storm: Storm,
+  crossings: List<Crossing>,
+  work: List<Work>,
+}
+
+pub type Game {
+  pub readonly sky: Sky,
+  pub readonly storm: Storm,
+  pub readonly coins: Int,
+  pub readonly goal: Int?,
+  pub readonly last_turn: Size,
+  pub readonly turn: Int = 0,
+  pub readonly stars: Int = 0,
+  pub readonly moves: List<Move> = [],
+}
+  claim @coins >= 0
+  claim 0 <= @turn <= @last_turn
+
+pub fn Game.new(setup: Setup) -> Game {
+  Setup { sky, storm, coins, goal, last_turn } = setup
+  Game { sky, storm, coins, goal, last_turn }
+}
+
+pub fn Game.outcome(self) -> Outcome {
+  if @goal is some(goal) and @stars >= goal { return :won }
+  if @turn == @last_turn { :out_of_time } else { :playing }
+}
+
+pub fn salvage_value(kind: Kind) -> Int { kind.cost / 2 }
+
+// Why a move isn't allowed, or none if it is.
+pub fn Game.refusal(self, move: Move) -> Refusal? {
+  if @outcome() != :playing { return :game_over }
+  match move {
+    :moor(spot, _, _) | :turn_door(spot) | :salvage(spot) if not @sky.bands[spot.row].is_in_reach =>
+      :out_of_reach
+    :moor(spot, _, _) if @sky.at(spot) is not none => :taken
+    :moor(_, kind, _) if @coins < kind.cost => :too_poor
+    :turn_door(spot) | :salvage(spot) if @sky.at(spot) is none => :nothing_there
+    :turn_door(spot) if @sky.at(spot)?.kind == Kind.dock => :no_door_to_turn
+    :turn_door(_) if @coins < door_cost => :too_poor
+    else => none
+  }
+}
+
+pub fn Game.play(edit self, move: Move) {
+  claim fails == ((old self).refusal(move) is not none)
+  claim if fails { identical(self, old self) }
+
+  // Mooring never disturbs a district that's already there.
+  claim if move is :moor(_, _, _) {
+    every spot: Spot {
+      (old @sky).at(spot) is none or @sky.at(spot) == (old @sky).at(spot)
+    }
+  }
+
+  if @refusal(move) is some(refusal) { fail refusal }
+  match move {
+    :moor(spot, kind, facing) => {
+      // A setup's own districts have negative ids, so the number of the move is a new one.
+      @sky.put(spot, District { id: @moves.size, kind, facing })
+      @coins -= kind.cost
+    }
+    :turn_door(spot) => {
+      district = @sky.at(spot) else panic("the move was checked")
+      @sky.put(spot, District { ..district, facing: district.facing.opposite() })
+      @coins -= door_cost
+    }
+    :salvage(spot) => {
+      district = @sky.at(spot) else panic("the move was checked")
+      @sky.put(spot, none)
+      @coins += salvage_value(district.kind)
+    }
+    :end_turn => {
+      _ = @end_turn()
+      return
+    }
+  }
+
+  @moves.push(move)
+}
+
+// The bands slide, the storm blows, goods cross, and then the districts work.
+pub fn Game.end_turn(edit self) -> Report {
+  require @outcome() == :playing
+  claim result.before == old @sky and result.slid == result.before.slid()
+  claim @storm == (old @storm).drifted() and result.blown == @storm.blow(result.slid)
+  claim accounts_for(result.crossings, result.blown, result.traded)
+  claim have_same_districts(@sky, result.blown)
+
+  // Until the districts go to work, not a crate is lost or made.
+  claim every good: Good { result.traded.crates(good) == (old @sky).crates(good) }
+
+  before = copy @sky
+  slid = before.slid()
+  @storm = @storm.drifted()
+  blown = @storm.blow(slid)
+  @sky = blown
+  crossings = trade(edit @sky)
+  traded = copy @sky
+  done = work(edit @sky)
+  @coins += done.count(it => it.deed == :meal)
+  @stars += done.count(it => it.deed == :star)
+  @turn += 1
+  @moves.push(:end_turn)
+  Report { before, slid, blown, traded, storm: @storm, crossings, work: done }
+}
