@@ -1,28 +1,20 @@
 // Skies written as text, a band to a line, so that a test can show what it's about.
-//
-// A dot is an empty tile, and F, H, D and O are a farm, a home, a dock and an observatory. A
-// capital faces north, and a small letter faces south.
-import ./district { Climate, District, Facing, Good, Kind }
-import ./sky { Band, Column, Row, Sky, Speed, Spot, column_count, row_count }
+import ./district { Climate, District, Good }
+import ./notation { read_tiles }
+import ./sky { Band, Column, Row, Sky, Speed, Spot, row_count }
 
 const climates: List<Climate> = [:sunlit, :sheltered, :clear, :squally, :sunlit]
 const speeds: List<Speed> = [1, -1, 2, -3, 3]
 
-// Lines and tiles that are left off the end are empty.
+// Lines that are left off the end are empty.
 pub fn sketch(lines: [Str]) -> Sky {
-  var drawn = Sky {
-    bands: List.filled_by(row_count, row => Band { climate: climates[row], speed: speeds[row] }),
+  Sky {
+    bands: List.filled_by(row_count, row => Band {
+      climate: climates[row],
+      speed: speeds[row],
+      tiles: read_tiles(row, lines.get(row) else ""),
+    }),
   }
-
-  for row, line in lines {
-    for column, letter in line.bytes {
-      kind = kind_of(letter) else continue
-      facing: Facing = if letter is 'A'..='Z' { :north } else { :south }
-      drawn.put(Spot { row, column }, District { id: row * column_count + column, kind, facing })
-    }
-  }
-
-  drawn
 }
 
 // A sky made from generated values. Each district gets an id of its own.
@@ -40,14 +32,6 @@ pub fn stock_up(edit drawn: Sky, row: Row, column: Column, good: Good, crates: I
 // What each district has of a good, in reading order.
 pub fn stocks(drawn: Sky, good: Good) -> List<Int> {
   drawn.bands.flat_map(band => band.tiles.filter_map(tile => tile?.stock(good)))
-}
-
-table kind_of(letter: u8) -> Kind? {
-  'F' or 'f' => :farm
-  'H' or 'h' => :home
-  'D' or 'd' => :dock
-  'O' or 'o' => :observatory
-  else       => none
 }
 
 pub fn lines_of(drawn: Sky) -> List<Text> {
