@@ -1,0 +1,43 @@
+// Where things are in the picture, which has the same units at any size.
+import ../rules/sky { Column, Row, Spot, column_count, row_count }
+
+pub const tile_width = 80.0
+pub const band_height = 96.0
+pub const margin = 70.0
+pub const bands_top = 170.0
+pub const bands_width: F64 = tile_width * F64(column_count)
+pub const width: F64 = bands_width + 2.0 * margin
+pub const height = 700.0
+
+pub data Point { x: F64, y: F64 }
+
+// The bands curve with the planet. This is how far they've dropped at x.
+pub fn sag(x: F64) -> F64 {
+  across = (x - width / 2.0) / (width / 2.0)
+  36.0 * across * across
+}
+
+// The middle of a tile. A fraction of a row or a column is part of the way to the next.
+pub fn place(row: F64, column: F64) -> Point {
+  x = margin + (column + 0.5) * tile_width
+  Point { x, y: bands_top + (row + 0.5) * band_height + sag(x) }
+}
+
+pub fn middle_of(spot: Spot) -> Point { place(F64(spot.row), F64(spot.column)) }
+
+pub fn spot_at(point: Point) -> Spot? {
+  column = try ((point.x - margin) / tile_width).floor().to_int()
+  row = try ((point.y - sag(point.x) - bands_top) / band_height).floor().to_int()
+  Spot { row: try Row.of(row), column: try Column.of(column) }
+}
+
+test "the middle of each tile is in that tile" (spot: Spot) {
+  expect spot_at(middle_of(spot)) == spot
+}
+
+test "the night sky and the margins have no tiles" {
+  expect spot_at(Point { x: 550.0, y: 169.0 }) is none
+  expect spot_at(Point { x: 69.0, y: 400.0 }) is none
+  expect spot_at(Point { x: 1031.0, y: 400.0 }) is none
+  expect spot_at(Point { x: 550.0, y: 651.0 }) is none
+}
