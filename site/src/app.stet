@@ -1,5 +1,9 @@
 import ./board { Board }
+import ./session
 
 view Page() {
-  <main class="dark"><Board/></main>
+  <main class="dark">
+    <Board/>
+    <button on.click={session.end_turn()}>"Next turn"</button>
+  </main>
 }

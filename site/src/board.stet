@@ -4,7 +4,9 @@ import ./picture/layout
 import ./picture/night { draw_night }
 import ./picture/pen { Pen }
 import ./picture/planet { Clouds, draw_dusk }
-import ./rules/charters { Charter }
+import ./picture/pose { Pose, at_rest, during }
+import ./picture/town { draw_town }
+import ./session
 
 // Gives the canvas a pixel for each of the screen's, and its pen the picture's units.
 fn fit(pen: Pen) {
@@ -21,17 +23,33 @@ fn fit(pen: Pen) {
   pen.line_join = :round
 }
 
+fn current_pose() -> Pose {
+  game = session.game
+  playback = session.playback else return at_rest(game.sky, game.storm, game.turn)
+  during(
+    playback.report,
+    game.sky,
+    game.turn,
+    F64((Clock.monotonic() - playback.began).ms()) / 1000.0,
+  )
+}
+
+fn draw(pen: Pen, edit clouds: Clouds, seconds: F64) {
+  pose = current_pose()
+  draw_night(pen, seconds)
+  clouds.draw_planet(pen, session.game.sky, pose.turns)
+  clouds.draw_storm(pen, session.game.storm.row, pose.storm_column, seconds)
+  draw_dusk(pen)
+  draw_town(pen, pose, seconds)
+}
+
 fn animate(canvas: HTMLCanvasElement) {
   pen = canvas.get_context("2d") else return
   var clouds = Clouds()
-  setup = Charter.first_harvest.setup()
   loop {
-    seconds = await Window.next_frame() / 1000.0
+    now = await Window.next_frame()
     fit(pen)
-    draw_night(pen, seconds)
-    clouds.draw_planet(pen, setup.sky, 0.0)
-    clouds.draw_storm(pen, setup.storm.row, F64(setup.storm.column), seconds)
-    draw_dusk(pen)
+    draw(pen, edit clouds, now / 1000.0)
   }
 }
 
