@@ -1,5 +1,123 @@
 @import "stet/look";
 
-/* The build works out the page's colors from this one. `stet doc PAGE-PARTS.look` has the other settings, and the classes. */
-@palette { color: #2a5bd7 }
-canvas { width: 1100px }
+@palette { color: #ffd166 }
+
+:root {
+  --radius: 10px;
+  --font-heading: "Iowan Old Style", "Palatino Linotype", Palatino, Georgia, serif;
+  --night: #0c0a1e;
+  --panel: #181432;
+  --raised: #262048;
+  --line: #362e5e;
+  --cream: #fff6e0;
+  --dim: #b4abd4;
+  --gold: #ffd166;
+  --aqua: #6ff0dc;
+  --rose: #ffb4a2;
+  background: var(--night);
+}
+
+/* The look's controls and widgets take the night's colors. */
+:root, .game {
+  --background: var(--night);
+  --foreground: var(--cream);
+  --card: var(--panel);
+  --popover: var(--panel);
+  --secondary: var(--raised);
+  --muted: var(--raised);
+  --accent: var(--line);
+  --border: var(--line);
+  --muted-foreground: var(--dim);
+  --primary: var(--gold);
+  --primary-foreground: #211a36;
+}
+
+/* The frame. The picture is as large as it can be with the whole game in the window. */
+
+.game {
+  --side: 21rem;
+  --stage: max(34rem, min(100vw - var(--side) - 3rem, (100dvh - 9.75rem) * 1100 / 700));
+  width: fit-content;
+  margin-inline: auto;
+  padding: 0 1rem 1rem;
+}
+
+.masthead { display: flex; align-items: center; gap: 0.25rem; height: 3.5rem }
+.masthead h1 { margin-inline-end: auto; font-size: 1.55rem; font-weight: 600; font-style: italic }
+
+main { display: grid; grid-template-columns: var(--stage) var(--side); gap: 1rem; padding: 0 }
+.stage { display: grid; gap: 0.75rem; align-content: start }
+
+/* The panel takes its height from the stage, so that pointing at things never moves the page. */
+aside { display: flex; flex-direction: column; gap: 0.75rem; contain: size; min-height: 34rem }
+
+aside > section {
+  display: grid;
+  gap: 0.6rem;
+  align-content: start;
+  padding: 0.85rem 1rem;
+  border: 1px solid var(--line);
+  border-radius: 14px;
+  background: var(--panel);
+}
+
+aside :is(h2, h3, p, ol, dl) { margin: 0 }
+
+/* The picture, and the labels at each end of its bands. */
+
+.board { position: relative; container-type: inline-size; overflow: hidden; border-radius: 14px; box-shadow: 0 0 0 1px var(--line) }
+.board > canvas { display: block; width: 100%; height: auto; aspect-ratio: 1100 / 700; cursor: pointer; touch-action: manipulation }
+
+.bands { position: absolute; inset: 0; margin: 0; padding: 0; list-style: none; pointer-events: none; font-size: max(9px, 1.2cqi); font-weight: 600 }
+.bands li { position: absolute; inset-inline: 0; display: flex; justify-content: space-between; align-items: center; translate: 0 -50% }
+.bands :is(.climate, .speed) { display: grid; justify-items: center; gap: 0.3cqi; width: 6.4cqi; line-height: 1; white-space: nowrap }
+.bands svg { width: max(12px, 2cqi); height: max(12px, 2cqi) }
+.bands .far :is(.climate, .speed) { color: var(--dim) }
+.bands .reach { margin-inline: 1cqi auto; translate: 0 -3.4cqi; padding: 0 0.7cqi; border-radius: 1em; background: rgb(12 10 30 / 0.6); color: var(--dim) }
+
+/* The tray. */
+
+.tray { display: flex; gap: 0.5rem }
+.kinds { flex: 1; display: grid; grid-template-columns: repeat(4, 1fr); gap: 0.5rem }
+.doors { display: grid; gap: 0.25rem }
+
+.tray button {
+  display: flex;
+  align-items: center;
+  gap: 0.5rem;
+  min-height: 0;
+  padding: 0.25rem 0.6rem;
+  border: 1px solid var(--line);
+  border-radius: 12px;
+  background: var(--panel);
+  white-space: nowrap;
+}
+
+.tray button:hover { background: var(--raised) }
+.kinds button { height: 4.5rem }
+.kinds button[aria-pressed="true"] { border-color: var(--gold); background: var(--raised); box-shadow: 0 0 0 1px var(--gold) }
+.kinds span { display: grid; text-align: start }
+.kinds small { color: var(--gold) }
+.kinds .too-dear small { color: var(--dim) }
+.kinds .too-dear .portrait { opacity: 0.55 }
+.doors button { border-radius: 8px; color: var(--dim) }
+.doors button[aria-pressed="true"] { border-color: var(--aqua); color: var(--aqua) }
+.portrait { flex: none; width: 3.5rem; height: auto }
+
+/* The side panel. */
+
+.figures { display: grid; grid-template-columns: 1fr 0.8fr 1fr; gap: 0.5rem }
+.figures dt { color: var(--dim); font-size: 0.75rem; letter-spacing: 0.06em; text-transform: uppercase }
+.figures dd { margin: 0; font-size: 1.6rem; font-weight: 650; line-height: 1.15; font-variant-numeric: tabular-nums }
+.figures small { color: var(--dim); font-size: 0.9rem; font-weight: 400 }
+
+.turn-buttons { display: flex; gap: 0.4rem }
+.turn-buttons .primary { flex: 1 }
+
+.inspector { flex: 1; overflow-y: auto; outline: none }
+.inspector header { display: flex; align-items: center; gap: 0.75rem }
+.inspector hgroup p { color: var(--dim); font-size: 0.82rem }
+.caution { color: var(--rose) }
+
+/* A mouse moors with a click, and loses its aim on the way to this button. */
+@media (hover: hover) and (pointer: fine) { .moor { display: none } }

@@ -1,9 +1,22 @@
+// A game of mooring towns in a giant planet's cloud bands.
+import widgets/toasts
+import widgets/tooltips
 import ./board { Board }
-import ./session
+import ./inspector { Inspector }
+import ./panel { Figures, TurnButtons }
+import ./tray { Tray }
 
 view Page() {
-  <main class="dark">
-    <Board/>
-    <button on.click={session.end_turn()}>"Next turn"</button>
-  </main>
+  <div class="game dark">
+    <header class="masthead"><h1>"Towns on Sliding Clouds"</h1></header>
+    <main>
+      <div class="stage"><Board/><Tray/></div>
+      <aside>
+        <section class="progress" aria-label="Progress"><Figures/><TurnButtons/></section>
+        <Inspector/>
+      </aside>
+    </main>
+    <toasts.ToastList/>
+    <tooltips.Tooltips/>
+  </div>
 }

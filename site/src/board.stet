@@ -1,11 +1,16 @@
 // The canvas, which is drawn afresh on every frame.
 import browser
-import ./picture/layout
+import icons { Icon }
+import ./hand
+import ./picture/guides { draw_frame, draw_moorings }
+import ./picture/layout { Point, spot_at }
 import ./picture/night { draw_night }
-import ./picture/pen { Pen }
+import ./picture/pen { Pen, cream }
 import ./picture/planet { Clouds, draw_dusk }
 import ./picture/pose { Pose, at_rest, during }
-import ./picture/town { draw_town }
+import ./picture/town { draw_piece, draw_town }
+import ./rules/sky { Band, Spot }
+import ./wording
 import ./session
 
 // Gives the canvas a pixel for each of the screen's, and its pen the picture's units.
@@ -40,7 +45,29 @@ fn draw(pen: Pen, edit clouds: Clouds, seconds: F64) {
   clouds.draw_planet(pen, session.game.sky, pose.turns)
   clouds.draw_storm(pen, session.game.storm.row, pose.storm_column, seconds)
   draw_dusk(pen)
+  draw_moorings(pen, session.game.sky, hand.kind)
   draw_town(pen, pose, seconds)
+  if hand.subject is some(spot) { draw_hand(pen, pose, spot, seconds) }
+}
+
+fn draw_hand(pen: Pen, pose: Pose, spot: Spot, seconds: F64) {
+  if hand.cursor is none {
+    // The selection rides along with its district.
+    piece = pose.pieces.first_where(piece => piece.district.id == hand.selected) else return
+    return draw_frame(pen, piece.row, piece.column, cream)
+  }
+
+  draw_frame(
+    pen,
+    F64(spot.row),
+    F64(spot.column),
+    if hand.objection is none { cream } else { "#ff9d8a" },
+  )
+  if hand.trial is some(trial) {
+    ghost =
+      at_rest(trial.sky, trial.storm, trial.turn).pieces.first_where(piece => piece.spot == spot)
+    if ghost is some(piece) { draw_piece(pen, piece, seconds, opacity: 0.8) }
+  }
 }
 
 fn animate(canvas: HTMLCanvasElement) {
@@ -53,12 +80,57 @@ fn animate(canvas: HTMLCanvasElement) {
   }
 }
 
+fn spot_under(event: PointerEvent) -> Spot? {
+  spot_at(Point {
+    x: event.x * layout.width / event.width,
+    y: event.y * layout.height / event.height,
+  })
+}
+
+fn click(event: PointerEvent) {
+  spot = spot_under(event) else return hand.let_go()
+  if event.touch { hand.tap(spot) } else { hand.press(spot) }
+}
+
 pub view Board() {
-  <canvas
-    width="1100"
-    height="700"
-    role="img"
-    aria-label="The planet"
-    on.mount={await animate(element)}
-  ></canvas>
+  <div class="board">
+    <canvas
+      width="1100"
+      height="700"
+      role="img"
+      aria-label={wording.sky(session.game.sky)}
+      on.mount={await animate(element)}
+      on.pointermove={if not event.touch { hand.aim(spot_under(event)) }}
+      on.pointerleave={if not event.touch { hand.aim(none) }}
+      on.click={click(event)}
+      on.contextmenu.prevent={hand.turn_door()}
+    ></canvas>
+    <ol class="bands" aria-label="Bands, from north to south">
+      for row, band in session.game.sky.bands key row { <BandLabel row={row} band={band}/> }
+    </ol>
+  </div>
+}
+
+view BandLabel(row: Int, band: Band) {
+  <li
+    style.top="{100.0 * layout.place(F64(row), -1.0).y / layout.height}%"
+    class.far={not band.is_in_reach}
+  >
+    <span class="climate">
+      <Icon
+        name={match band.climate {
+          :sunlit => icons.sun
+          :sheltered => icons.house
+          :clear => icons.telescope
+          :squally => icons.cloud_lightning
+        }}
+      />
+      <span>{band.climate.label}</span>
+    </span>
+    if not band.is_in_reach { <span class="reach">"out of reach"</span> }
+    <span class="speed">
+      <Icon name={if band.speed > 0 { icons.move_right } else { icons.move_left }}/>
+      <span>"{band.speed.abs()} {if band.speed > 0 { "east" } else { "west" }}"</span>
+    </span>
+  </li>
 }

@@ -1,7 +1,9 @@
 // The game that's being played, and the turn that's being played back.
+import widgets/toasts
 import ./picture/pose { timeline_of }
 import ./rules/charters { Charter }
-import ./rules/game { Game, Report }
+import ./rules/game { Game, Move, Report }
+import ./wording
 
 pub data Playback { report: Report, began: MonotonicTime }
 
@@ -11,6 +13,17 @@ pub var game = Game(Charter.first_harvest.setup())
 pub var playback: Playback? = none
 
 pub live is_playing = @game.outcome() == :playing
+
+// Makes the move, or else says why it can't be made.
+pub fn attempt(move: Move) -> Bool {
+  @game.play(move) catch refusal {
+    toasts.show(wording.refusal(refusal), kind: :warning, duration: 3s)
+    return false
+  }
+
+  @playback = none
+  true
+}
 
 pub fn end_turn() {
   if not @is_playing { return }

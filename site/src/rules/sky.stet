@@ -69,6 +69,8 @@ pub data Sky { bands: Bands }
 
 pub fn Sky.at(self, spot: Spot) -> District? { @bands[spot.row].tiles[spot.column] }
 
+pub fn Sky.find(self, id: Int) -> Spot? { all_spots().first_where(spot => @at(spot)?.id == id) }
+
 pub fn Sky.put(edit self, spot: Spot, tile: District?) {
   claim every other: Spot {
     @at(other) == if other == spot { tile } else { (old self).at(other) }

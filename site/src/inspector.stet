@@ -1,0 +1,75 @@
+// The side panel's card about the district or the tile that the player is pointing at.
+import ./hand
+import ./rules/district { District }
+import ./rules/game { Move, door_cost, salvage_value }
+import ./rules/sky { Spot }
+import ./session
+import ./tray { Portrait }
+import ./wording
+
+pub view Inspector() {
+  <section class="inspector" aria-label="Inspector" tabindex="-1">
+    if hand.subject is some(spot) {
+      if session.game.sky.at(spot) is some(district) {
+        <Summary title={district.kind.label} district={district} spot={spot}/>
+        <p class="stores">"In store: {wording.stores(district).join(", ")}"</p>
+        <Changes district={district} spot={spot}/>
+      } else {
+        <Plan spot={spot}/>
+      }
+    } else {
+      <header>
+        <Portrait kind={hand.kind}/>
+        <hgroup><h3>"Moor {wording.one(hand.kind)}"</h3><p>{wording.purpose(hand.kind)}</p></hgroup>
+      </header>
+      <p class="muted">
+        "Try a tile that's marked + to see who it would meet, and when. Or pick a district to look inside."
+      </p>
+    }
+  </section>
+}
+
+view Summary(title: Str, district: District, spot: Spot) {
+  live climate = session.game.sky.bands[spot.row].climate
+
+  <header>
+    <Portrait kind={district.kind}/>
+    <hgroup><h3>{title}</h3><p>"In {wording.place(spot)}, {wording.doors(district)}"</p></hgroup>
+  </header>
+  if district.kind.needs is some(needed) and needed != @climate {
+    <p class="caution">"It's idle in a {@climate.label} band. It needs a {needed.label} one."</p>
+  }
+}
+
+view Plan(spot: Spot) {
+  if hand.trial?.sky.at(spot) is some(district) {
+    <Summary title="New {district.kind.name}" district={district} spot={spot}/>
+    <button class="small moor" on.click={hand.tap(spot)}>
+      "Moor it here for {district.kind.cost} coins"
+    </button>
+  } else if hand.objection is some(reason) {
+    <hgroup><h3>"Open cloud"</h3><p>"In {wording.place(spot)}"</p></hgroup>
+    <p class="caution">{wording.refusal(reason)}</p>
+  }
+}
+
+view Changes(district: District, spot: Spot) {
+  <div class="row">
+    if district.kind != :dock {
+      <Change
+        move={:turn_door(spot)}
+        label="Turn door (−{door_cost})"
+        tip="Costs {door_cost.with_noun("coin", "coins")}"
+      />
+    }
+    <Change
+      move={:salvage(spot)}
+      label="Salvage (+{salvage_value(district.kind)})"
+      tip="Gives back {salvage_value(district.kind).with_noun("coin", "coins")}. Its goods are lost."
+    />
+  </div>
+}
+
+view Change(move: Move, label: Str, tip: Str) {
+  <button class="small" data-tip={tip} on.click={_ = session.attempt(move)}>{label}</button>
+}

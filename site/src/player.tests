@@ -1,0 +1,64 @@
+// What the page tests do as a player would.
+import test_tabs { BrowserTab, TestColor, css, open_blank_tab, wait }
+import ./picture/layout { middle_of }
+import ./rules/sky { Spot }
+
+// Frames are slow to draw without a GPU, so the tests ask for few.
+pub fn open_game() -> BrowserTab {
+  tab = open_blank_tab()
+  tab.set_frame_rate(2)
+  tab.visit("/")
+  tab
+}
+
+pub fn board() -> Text { css(".board > canvas") }
+
+// Where a tile's middle is on the screen's canvas, once it's moved by some of the picture's units.
+pub fn pixel_of(
+  tab: BrowserTab,
+  row: Int,
+  column: Int,
+  right: F64 = 0.0,
+  down: F64 = 0.0,
+) -> (F64, F64) {
+  middle = middle_of(Spot { row, column })
+  scale = tab.bounding_box(board()).width / layout.width
+  ((middle.x + right) * scale, (middle.y + down) * scale)
+}
+
+pub fn point(tab: BrowserTab, row: Int, column: Int) {
+  (x, y) = pixel_of(tab, row, column)
+  tab.point_at(board(), x, y)
+}
+
+pub fn click_tile(tab: BrowserTab, row: Int, column: Int) {
+  point(tab, row, column)
+  tab.pointer_down()
+  tab.pointer_up()
+}
+
+pub fn tap_tile(tab: BrowserTab, row: Int, column: Int) {
+  (x, y) = pixel_of(tab, row, column)
+  tab.finger_down(board(), x, y)
+  tab.finger_up()
+}
+
+pub fn color_of_tile(
+  tab: BrowserTab,
+  row: Int,
+  column: Int,
+  right: F64 = 0.0,
+  down: F64 = 0.0,
+) -> TestColor {
+  (x, y) = pixel_of(tab, row, column, right: right, down: down)
+  tab.color_at(board(), x, y)
+}
+
+pub fn pass_turns(tab: BrowserTab, count: Int) {
+  for _ in 0..count { tab.click("Next turn") }
+}
+
+// The stars, the coins and the turn.
+pub fn figures(tab: BrowserTab) -> List<Text> { tab.texts(css(".figures dd")) }
+
+pub fn described_sky(tab: BrowserTab) -> Text { tab.name_of(board()) }

@@ -1,0 +1,42 @@
+// The game's state, put into words.
+import ./rules/district { Climate, District, Good, Kind, capacity }
+import ./rules/game { Refusal }
+import ./rules/sky { Sky, Spot, all_spots }
+
+pub table refusal(reason: Refusal) -> Str {
+  :game_over       => "This game is over."
+  :out_of_reach    => "That band is out of reach. Only the storm can put a raft there, or take one away."
+  :taken           => "There's a district there already."
+  :too_poor        => "You don't have enough coins. A home pays one for each meal."
+  :nothing_there   => "There's no district there."
+  :no_door_to_turn => "A dock has a door on both sides already."
+}
+
+pub table purpose(kind: Kind) -> Str {
+  :farm        => "Grows 2 food a turn in a sunlit band."
+  :home        => "Turns 1 food into a lens and a coin each turn, in a sheltered band."
+  :dock        => "Holds goods and passes them on, in any band."
+  :observatory => "Turns 3 lenses into a star each turn, in a clear band."
+}
+
+pub fn one(kind: Kind) -> Text {
+  "{if kind == :observatory { "an" } else { "a" }} {kind.name}"
+}
+
+pub fn place(spot: Spot) -> Text { "band {spot.row + 1}, tile {spot.column + 1}" }
+
+pub fn doors(district: District) -> Text {
+  if district.kind == :dock { "doors north and south" } else { "door {district.facing.name}" }
+}
+
+pub fn stores(district: District) -> List<Text> {
+  Good.all
+    .filter(good => capacity(district.kind, good) > 0)
+    .map(good => "{district.stock(good)} of {capacity(district.kind, good)} {good.label}")
+}
+
+// The whole picture, for someone who can't see it.
+pub fn sky(shown: Sky) -> Text {
+  districts = all_spots().filter_map(spot => "{(try shown.at(spot)).kind.label} in {place(spot)}.")
+  if districts.is_empty() { "An empty sky." } else { districts.join(" ") }
+}
