@@ -42,7 +42,7 @@
   padding: 0 1rem 1rem;
 }
 
-.masthead { display: flex; align-items: center; gap: 0.25rem; height: 3.5rem }
+.masthead { display: flex; align-items: center; gap: 0.25rem; height: 3.5rem; margin: 0; padding: 0 }
 .masthead h1 { margin-inline-end: auto; font-size: 1.55rem; font-weight: 600; font-style: italic }
 
 main { display: grid; grid-template-columns: var(--stage) var(--side); gap: 1rem; padding: 0 }
@@ -84,6 +84,7 @@ aside :is(h2, h3, p, ol, dl) { margin: 0 }
 .tray button {
   display: flex;
   align-items: center;
+  justify-content: center;
   gap: 0.5rem;
   min-height: 0;
   padding: 0.25rem 0.6rem;
@@ -111,6 +112,9 @@ aside :is(h2, h3, p, ol, dl) { margin: 0 }
 .figures dd { margin: 0; font-size: 1.6rem; font-weight: 650; line-height: 1.15; font-variant-numeric: tabular-nums }
 .figures small { color: var(--dim); font-size: 0.9rem; font-weight: 400 }
 
+.outlook { color: var(--dim) }
+.outlook.hopeful { color: var(--aqua) }
+
 .turn-buttons { display: flex; gap: 0.4rem }
 .turn-buttons .primary { flex: 1 }
 
@@ -118,6 +122,10 @@ aside :is(h2, h3, p, ol, dl) { margin: 0 }
 .inspector header { display: flex; align-items: center; gap: 0.75rem }
 .inspector hgroup p { color: var(--dim); font-size: 0.82rem }
 .caution { color: var(--rose) }
+.events { display: grid; gap: 0.3rem; padding: 0; list-style: none; font-size: 0.85rem }
+.events li { display: flex; align-items: baseline; gap: 0.5rem }
+.events b { flex: none; width: 2.9rem; border-radius: 1em; background: var(--aqua); color: var(--night); text-align: center }
+.events .storm b { background: var(--rose) }
 
 /* A mouse moors with a click, and loses its aim on the way to this button. */
 @media (hover: hover) and (pointer: fine) { .moor { display: none } }

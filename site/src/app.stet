@@ -3,7 +3,7 @@ import widgets/toasts
 import widgets/tooltips
 import ./board { Board }
 import ./inspector { Inspector }
-import ./panel { Figures, TurnButtons }
+import ./panel { Figures, Outlook, TurnButtons }
 import ./tray { Tray }
 
 view Page() {
@@ -12,7 +12,7 @@ view Page() {
     <main>
       <div class="stage"><Board/><Tray/></div>
       <aside>
-        <section class="progress" aria-label="Progress"><Figures/><TurnButtons/></section>
+        <section class="progress" aria-label="Progress"><Figures/><Outlook/><TurnButtons/></section>
         <Inspector/>
       </aside>
     </main>

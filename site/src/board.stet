@@ -2,7 +2,8 @@
 import browser
 import icons { Icon }
 import ./hand
-import ./picture/guides { draw_frame, draw_moorings }
+import ./outlook
+import ./picture/guides { draw_frame, draw_moorings, draw_threads }
 import ./picture/layout { Point, spot_at }
 import ./picture/night { draw_night }
 import ./picture/pen { Pen, cream }
@@ -47,7 +48,9 @@ fn draw(pen: Pen, edit clouds: Clouds, seconds: F64) {
   draw_dusk(pen)
   draw_moorings(pen, session.game.sky, hand.kind)
   draw_town(pen, pose, seconds)
-  if hand.subject is some(spot) { draw_hand(pen, pose, spot, seconds) }
+  spot = hand.subject else return
+  draw_hand(pen, pose, spot, seconds)
+  if session.playback is none { draw_threads(pen, outlook.planned, spot, outlook.events) }
 }
 
 fn draw_hand(pen: Pen, pose: Pose, spot: Spot, seconds: F64) {

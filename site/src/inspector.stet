@@ -1,5 +1,7 @@
 // The side panel's card about the district or the tile that the player is pointing at.
 import ./hand
+import ./outlook
+import ./rules/forecast
 import ./rules/district { District }
 import ./rules/game { Move, door_cost, salvage_value }
 import ./rules/sky { Spot }
@@ -14,6 +16,7 @@ pub view Inspector() {
         <Summary title={district.kind.label} district={district} spot={spot}/>
         <p class="stores">"In store: {wording.stores(district).join(", ")}"</p>
         <Changes district={district} spot={spot}/>
+        if session.is_playing { <Events/> }
       } else {
         <Plan spot={spot}/>
       }
@@ -47,9 +50,28 @@ view Plan(spot: Spot) {
     <button class="small moor" on.click={hand.tap(spot)}>
       "Moor it here for {district.kind.cost} coins"
     </button>
+    <Events/>
   } else if hand.objection is some(reason) {
     <hgroup><h3>"Open cloud"</h3><p>"In {wording.place(spot)}"</p></hgroup>
     <p class="caution">{wording.refusal(reason)}</p>
+  }
+}
+
+view Events() {
+  live turns = min(forecast.horizon, outlook.ending.turn - session.game.turn)
+
+  if outlook.events.is_empty() {
+    <p class="muted lonely">
+      "It lines up with nobody in another band in the next {@turns.with_noun("turn", "turns")}."
+    </p>
+  } else {
+    <ol class="events" aria-label="Turns to come">
+      for index, coming in outlook.events key index {
+        <li class.storm={coming.happening is :thrown(_, _)}>
+          <b>"in {coming.in_turns}"</b>" "<span>{wording.happening(coming.happening)}</span>
+        </li>
+      }
+    </ol>
   }
 }
 

@@ -1,6 +1,9 @@
 // The side panel: how the game stands, and the buttons that move it on.
 import icons { Icon }
+import ./hand
+import ./outlook
 import ./session
+import ./wording
 
 pub view Figures() {
   live game = session.game
@@ -15,6 +18,14 @@ pub view Figures() {
     <div><dt>"Coins"</dt><dd>"{@game.coins}"</dd></div>
     <div><dt>"Turn"</dt><dd>"{@game.turn}"<small>" / {@game.last_turn}"</small></dd></div>
   </dl>
+}
+
+pub view Outlook() {
+  live lead = if hand.trial is none { "As things stand" } else { "With this {hand.kind.name}" }
+
+  <p class="outlook" class.hopeful={outlook.ending.outcome() == :won}>
+    "{@lead}, {wording.outlook(outlook.ending)}."
+  </p>
 }
 
 pub view TurnButtons() {

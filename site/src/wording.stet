@@ -1,6 +1,7 @@
 // The game's state, put into words.
-import ./rules/district { Climate, District, Good, Kind, capacity }
-import ./rules/game { Refusal }
+import ./rules/district { District, Good, Kind, capacity }
+import ./rules/forecast { Happening, Load }
+import ./rules/game { Game, Refusal }
 import ./rules/sky { Sky, Spot, all_spots }
 
 pub table refusal(reason: Refusal) -> Str {
@@ -39,4 +40,34 @@ pub fn stores(district: District) -> List<Text> {
 pub fn sky(shown: Sky) -> Text {
   districts = all_spots().filter_map(spot => "{(try shown.at(spot)).kind.label} in {place(spot)}.")
   if districts.is_empty() { "An empty sky." } else { districts.join(" ") }
+}
+
+pub fn happening(coming: Happening) -> Text {
+  match coming {
+    :thrown(toward, into) => "The storm throws it {toward.name}, into a {into.label} band"
+    :meets(meeting) => "Meets {one(meeting.kind)}"
+      + loads(", gives ", meeting.gives)
+      + loads(", gets ", meeting.gets)
+  }
+}
+
+fn loads(lead: Str, all: [Load]) -> Text {
+  if all.is_empty() { "" } else { lead + all.map(load).join(" and ") }
+}
+
+fn load(one_load: Load) -> Text {
+  if one_load.good == :food {
+    "{one_load.crates} food"
+  } else {
+    one_load.crates.with_noun("lens", "lenses")
+  }
+}
+
+pub fn stars(count: Int) -> Text { count.with_noun("star", "stars") }
+
+// `ending` is a game that has been played out.
+pub fn outlook(ending: Game) -> Text {
+  if ending.outcome() == :won { return "you finish on turn {ending.turn}" }
+  if ending.goal is none { return "you end with {stars(ending.stars)}" }
+  if ending.stars == 0 { "no stars get charted" } else { "time runs out at {stars(ending.stars)}" }
 }

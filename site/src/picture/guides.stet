@@ -1,9 +1,11 @@
 // Marks that help the player to aim.
 import browser
 import ../rules/district { Kind }
-import ../rules/sky { Sky, all_spots, column_count }
-import ./layout { band_height, middle_of, place, tile_width }
-import ./pen { Pen, cream, disc, ink, rod }
+import ../rules/forecast { Event }
+import ../rules/game { Game }
+import ../rules/sky { Sky, Spot, all_spots, column_count }
+import ./layout { Point, band_height, middle_of, place, tile_width }
+import ./pen { Pen, aqua, cream, disc, ink, line, rod, slab, write }
 
 // Every tile that's free to moor on has a dot, or a plus if this kind of district would work there.
 pub fn draw_moorings(pen: Pen, sky: Sky, kind: Kind) {
@@ -39,4 +41,45 @@ pub fn draw_frame(pen: Pen, row: F64, column: F64, color: Str) {
     pen.line_width = thickness
     pen.stroke()
   }
+}
+
+// Threads lead from a district to each one that it will meet, and to the storm if that will throw
+// it. A tag says how many turns off the first time is.
+pub fn draw_threads(pen: Pen, game: Game, from: Spot, events: [Event]) {
+  var ends = List<(Point, Event)>()
+  for coming in events {
+    end = match coming.happening {
+      :meets(meeting) => door_toward(game.sky.find(meeting.id) else continue, from)
+      :thrown(_, _) =>
+        place(F64(game.storm.row) + 0.5, min(F64(game.storm.column) + 0.5, F64(column_count - 1)))
+    }
+
+    if not ends.any(((earlier, _)) => earlier == end) { ends.push((end, coming)) }
+  }
+
+  for (end, _) in ends { draw_thread(pen, middle_of(from), end) }
+  for (end, coming) in ends {
+    slab(
+      pen,
+      if coming.happening is :meets(_) { aqua } else { "#ffb4a2" },
+      end.x - 22.0,
+      end.y - 11.0,
+      44.0,
+      22.0,
+      radius: 11.0,
+    )
+    write(pen, ink, 15, "in {coming.in_turns}", end.x, end.y)
+  }
+}
+
+fn door_toward(spot: Spot, other: Spot) -> Point {
+  place(F64(spot.row) + (if other.row > spot.row { 0.6 } else { -0.6 }), F64(spot.column))
+}
+
+fn draw_thread(pen: Pen, middle: Point, end: Point) {
+  start = Point { ..middle, y: middle.y + (end.y - middle.y).sign() * band_height / 2.0 }
+  pen.set_line_dash([1.0, 8.0])
+  line(pen, ink, 5.5, [start, end])
+  line(pen, cream, 3.0, [start, end])
+  pen.set_line_dash(List<F64>())
 }

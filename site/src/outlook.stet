@@ -1,0 +1,19 @@
+// The forecasts that the page shows, which count the district that the player is about to moor.
+import ./hand
+import ./rules/forecast { Event, events_for, played_out }
+import ./rules/game { Game }
+import ./session
+
+pub live planned: Game = hand.trial else session.game
+
+// How the game ends if nothing more is done.
+pub live ending: Game = played_out(@planned)
+
+// What's coming to the district that's in the side panel.
+pub live events: List<Event> = subject_events()
+
+fn subject_events() -> List<Event> {
+  spot = hand.subject else return []
+  district = @planned.sky.at(spot) else return []
+  events_for(@planned, district.id)
+}

@@ -1,0 +1,50 @@
+import test_tabs { css, wait }
+import ./player { click_tile, color_of_tile, figures, open_game, pass_turns, point }
+
+with test_tabs
+
+// The farm gains two tiles a turn on the raft, whose homes are three and five tiles east of tile
+// 4, with the dock between them. So it only ever meets the dock, on turns 2, 8 and 14.
+test "pointing at a tile foretells its meetings, and they come true" {
+  tab = open_game()
+  point(tab, 2, 3)
+  expect tab.texts(css(".events li"))
+    == ["in 2 Meets a dock, gives 2 food", "in 8 Meets a dock, gives 8 food"]
+
+  click_tile(tab, 2, 3)
+  pass_turns(tab, 2)
+  expect figures(tab)[1] == "2"
+  expect tab.texts(css(".events b")) == ["in 6", "in 12"]
+}
+
+test "the tag on the picture is by the district that will be met" {
+  tab = open_game()
+  point(tab, 2, 3)
+  wait(1s)
+  expect color_of_tile(tab, 1, 7, right: -18.0, down: 58.0).r < 140
+  expect color_of_tile(tab, 1, 6, right: -18.0, down: 58.0).r > 200
+}
+
+test "a door that faces away meets nobody" {
+  tab = open_game()
+  tab.click("Door south")
+  point(tab, 2, 3)
+  expect tab.texts(css(".outlook")) == ["With this farm, no stars get charted."]
+  expect not tab.has_text(css(".inspector"), "gives")
+}
+
+test "the outlook counts the district that's being aimed, and then the one that's moored" {
+  tab = open_game()
+  expect tab.texts(css(".outlook")) == ["As things stand, no stars get charted."]
+  point(tab, 2, 8)
+  expect tab.texts(css(".outlook")) == ["With this farm, you finish on turn 14."]
+  click_tile(tab, 2, 8)
+  expect tab.texts(css(".outlook")) == ["As things stand, you finish on turn 14."]
+}
+
+test "the storm's next throw is foretold" {
+  tab = open_game()
+  point(tab, 3, 8)
+  expect tab.texts(css(".events li")).first()
+    == "in 1 The storm throws it south, into a sheltered band"
+}
