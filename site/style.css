@@ -117,6 +117,7 @@ aside :is(h2, h3, p, ol, dl) { margin: 0 }
 
 .turn-buttons { display: flex; gap: 0.4rem }
 .turn-buttons .primary { flex: 1 }
+.turn-buttons .run { width: 5.4rem; padding-inline: 0 }
 
 .inspector { flex: 1; overflow-y: auto; outline: none }
 .inspector header { display: flex; align-items: center; gap: 0.75rem }

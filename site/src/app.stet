@@ -1,4 +1,5 @@
 // A game of mooring towns in a giant planet's cloud bands.
+import widgets/dialog
 import widgets/toasts
 import widgets/tooltips
 import ./board { Board }
@@ -16,6 +17,7 @@ view Page() {
         <Inspector/>
       </aside>
     </main>
+    <dialog.ConfirmDialog/>
     <toasts.ToastList/>
     <tooltips.Tooltips/>
   </div>

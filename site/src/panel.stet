@@ -1,5 +1,6 @@
 // The side panel: how the game stands, and the buttons that move it on.
 import icons { Icon }
+import widgets/dialog
 import ./hand
 import ./outlook
 import ./session
@@ -29,9 +30,48 @@ pub view Outlook() {
 }
 
 pub view TurnButtons() {
+  live is_untouched = session.game.moves.is_empty()
+
   <div class="turn-buttons">
     <button class="primary" disabled={not session.is_playing} on.click={session.end_turn()}>
-      <Icon name={icons.step_forward}/>"Next turn"
+      "Next turn"
+    </button>
+    <button class="run" disabled={not session.is_playing} on.click={session.toggle_running()}>
+      if session.is_running {
+        <Icon name={icons.pause}/>"Pause"
+      } else {
+        <Icon name={icons.play}/>"Run"
+      }
+    </button>
+    <button
+      class="icon"
+      aria-label="Undo"
+      data-tip="Undo"
+      disabled={@is_untouched}
+      on.click={session.undo()}
+    >
+      <Icon name={icons.undo_2}/>
+    </button>
+    <button
+      class="icon"
+      aria-label="Start over"
+      data-tip="Start over"
+      disabled={@is_untouched}
+      on.click={await ask_to_start_over()}
+    >
+      <Icon name={icons.refresh_ccw}/>
     </button>
   </div>
+}
+
+fn ask_to_start_over() {
+  detail = "This game's moves will be lost. Your best results are kept."
+  if await dialog.confirm(
+    "Start over?",
+    detail: detail,
+    accept: "Clear my moves",
+    is_destructive: true,
+  ) {
+    session.start_over()
+  }
 }

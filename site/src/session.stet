@@ -1,33 +1,50 @@
 // The game that's being played, and the turn that's being played back.
+import storage
 import widgets/toasts
 import ./picture/pose { timeline_of }
-import ./rules/charters { Charter }
 import ./rules/game { Game, Move, Report }
+import ./rules/logbook { Logbook, Voyage }
 import ./wording
 
 pub data Playback { report: Report, began: MonotonicTime }
 
-pub var game = Game(Charter.first_harvest.setup())
+live saved = storage.slot("sliding-clouds", Logbook {}, on.outside_change: halt())
+
+pub live book: Logbook = @saved.value
+pub live game: Game = @book.game()
+pub live is_playing = @game.outcome() == :playing
 
 // A turn takes effect at once, and its playback is only for show. So it's safe to cut short.
 pub var playback: Playback? = none
 
-pub live is_playing = @game.outcome() == :playing
+// Whether turns are passing by themselves.
+pub var is_running = false
+
+fn halt() {
+  play_back.stop()
+  @playback = none
+  @is_running = false
+}
 
 // Makes the move, or else says why it can't be made.
 pub fn attempt(move: Move) -> Bool {
-  @game.play(move) catch refusal {
+  var next = copy @game
+  next.play(move) catch refusal {
     toasts.show(wording.refusal(refusal), kind: :warning, duration: 3s)
     return false
   }
 
-  @playback = none
+  halt()
+  @saved.change(it => it.write(next))
   true
 }
 
 pub fn end_turn() {
   if not @is_playing { return }
-  play_back(@game.end_turn())
+  var next = copy @game
+  report = next.end_turn()
+  @saved.change(it => it.write(next))
+  play_back(report)
 }
 
 action play_back(report: Report) {
@@ -36,6 +53,38 @@ action play_back(report: Report) {
   @playback = Playback { report, began: Clock.monotonic() }
   await sleep(seconds(timeline_of(report).work))
   @playback = none
+  if not @is_playing { @is_running = false }
 }
 
 fn seconds(count: F64) -> Duration { Duration.from_ms((1000.0 * count).to_int_clamped()) }
+
+pub fn toggle_running() { @is_running = @is_playing and not @is_running }
+
+task run {
+  run while @is_running and @playback is none
+
+  await sleep(80ms)
+  end_turn()
+}
+
+pub fn undo() {
+  halt()
+  @saved.change(it => it.take_back())
+}
+
+pub fn start_over() {
+  halt()
+  @saved.change(it => it.start_over())
+}
+
+// Each voyage keeps its own game, so nothing is lost by leaving one.
+pub fn set_out(voyage: Voyage) {
+  halt()
+  @saved.change(it => it.voyage = voyage)
+}
+
+pub fn find_new_planet() {
+  halt()
+  seed = 1 + Random.below(9999)
+  @saved.change(it => it.find_new_planet(seed))
+}

@@ -1,0 +1,54 @@
+import ./sky { Spot }
+
+fn farm_at(column: Int) -> Move { :moor(Spot { row: 2, column }, :farm, :north) }
+
+fn finish_with_farm_at(edit book: Logbook, column: Int) {
+  book.start_over()
+  var game = book.game()
+  game.play(farm_at(column))
+  while game.outcome() == :playing { game.play(:end_turn) }
+  book.write(game)
+}
+
+test "any game comes back from its save, and its last move can be taken back" (
+  moves: [Move],
+  voyage: Voyage,
+) {
+  var book = Logbook { voyage }
+  var game = book.game(), earlier = book.game()
+  for move in moves {
+    if game.refusal(move) is not none { continue }
+    earlier = game
+    game.play(move)
+  }
+
+  book.write(game)
+  expect json.decode<Logbook>(json.encode(book)).game() == game
+  book.take_back()
+  expect book.game() == earlier
+}
+
+test "a save that breaks a rule is played up to there" {
+  var book = Logbook {}
+  book.moves[book.voyage] = [farm_at(0), :end_turn, farm_at(5), :end_turn]
+  expect book.game().moves == [farm_at(0), :end_turn]
+}
+
+test "the best turn is kept through slower wins" {
+  var book = Logbook {}
+  var bests = List<Int?>()
+  for column in [3, 8, 3] {
+    finish_with_farm_at(edit book, column)
+    bests.push(book.best_turns.get(:first_harvest))
+  }
+
+  expect bests == [17, 14, 14]
+}
+
+test "running out of time sets no best turn" {
+  var book = Logbook {}
+  var game = book.game()
+  for _ in 0..30 { game.play(:end_turn) }
+  book.write(game)
+  expect game.outcome() == :out_of_time and book.best_turns.is_empty()
+}

@@ -1,0 +1,72 @@
+import test_tabs { wait }
+import ./player { click_tile, described_sky, figures, open_game, pass_turns }
+
+with test_tabs
+
+test "a reload keeps the game, and Undo still goes all the way back" {
+  tab = open_game()
+  start = described_sky(tab)
+  click_tile(tab, 2, 3)
+  pass_turns(tab, 2)
+  middle = described_sky(tab)
+  tab.reload()
+  expect described_sky(tab) == middle and figures(tab) == ["0 / 4", "2", "2 / 30"]
+  for _ in 0..3 { tab.click("Undo") }
+  expect described_sky(tab) == start and figures(tab) == ["0 / 4", "4", "0 / 30"]
+  expect tab.is_disabled("Undo")
+}
+
+test "Run passes turns until it's paused" {
+  tab = open_game()
+  tab.click("Run")
+  wait(2200ms)
+  tab.click("Pause")
+  wait(3s)
+  expect figures(tab)[2] == "3 / 30"
+}
+
+test "Undo in the middle of a running turn stops the run" {
+  tab = open_game()
+  tab.click("Run")
+  wait(300ms)
+  tab.click("Undo")
+  wait(3s)
+  expect figures(tab)[2] == "0 / 30" and tab.is_visible("Run")
+}
+
+test "starting over asks first" {
+  tab = open_game()
+  pass_turns(tab, 1)
+  tab.click("Start over")
+  tab.press("escape")
+  expect figures(tab)[2] == "1 / 30"
+  tab.click("Start over")
+  tab.click("Clear my moves")
+  expect figures(tab)[2] == "0 / 30"
+}
+
+test "two tabs play the same game, and neither loses the other's moves" {
+  (first, second) = (open_game(), open_game())
+  click_tile(first, 2, 3)
+  first.click("Run")
+  wait(300ms)
+  pass_turns(second, 1)
+  wait(3s)
+  expect figures(first) == ["0 / 4", "2", "2 / 30"] and figures(second) == figures(first)
+}
+
+test "a save that can't be read gives a new game" {
+  tab = open_game()
+  pass_turns(tab, 1)
+  tab.store(:local, "sliding-clouds", `{"voyage": 7`)
+  tab.reload()
+  expect figures(tab) == ["0 / 4", "4", "0 / 30"]
+}
+
+test "the game goes on when nothing can be saved" {
+  tab = open_game()
+  tab.set_storage_full(true)
+  click_tile(tab, 2, 3)
+  pass_turns(tab, 2)
+  expect figures(tab) == ["0 / 4", "2", "2 / 30"]
+}
