@@ -29,6 +29,10 @@ fn fit(pen: Pen) {
   pen.line_join = :round
 }
 
+fn sharpness_for(canvas: HTMLCanvasElement) -> F64 {
+  if F64(canvas.width) > layout.width { 2.0 } else { 1.0 }
+}
+
 fn current_pose() -> Pose {
   game = session.game
   playback = session.playback else return at_rest(game.sky, game.storm, game.turn)
@@ -75,10 +79,11 @@ fn draw_hand(pen: Pen, pose: Pose, spot: Spot, seconds: F64) {
 
 fn animate(canvas: HTMLCanvasElement) {
   pen = canvas.get_context("2d") else return
-  var clouds = Clouds()
+  var clouds = Clouds(sharpness_for(canvas))
   loop {
     now = await Window.next_frame()
     fit(pen)
+    if clouds.sharpness < sharpness_for(canvas) { clouds = Clouds(sharpness_for(canvas)) }
     draw(pen, edit clouds, now / 1000.0)
   }
 }

@@ -12,7 +12,7 @@ pub const strip_height: F64 = band_height + 2.0 * bleed
 pub const storm_radius = 100.0
 
 const stripe_count = 22
-const samples = 640
+const samples = 560
 
 // The first color is the strip's edge.
 table colors_of(climate: Climate) -> List<Text> {
@@ -27,7 +27,8 @@ data Eddy { x: F64, y: F64, radius: F64, twist: F64 }
 // Turns the point round the eddy's middle, by less the further out it is.
 fn Eddy.stir(self, point: Point) -> Point {
   // Eddies are twice as wide as they're tall, and reach round the strip's ends.
-  across = ((point.x - @x + bands_width / 2.0).floor_mod(bands_width) - bands_width / 2.0) / 2.0
+  laps = ((point.x - @x) / bands_width + 0.5).floor()
+  across = (point.x - @x - laps * bands_width) / 2.0
   down = point.y - @y
   distance = (across * across + down * down) / (@radius * @radius)
   if distance > 9.0 { return point }
@@ -55,8 +56,8 @@ fn scatter_eddies(edit rng: Rng, count: Int) -> List<Eddy> {
 }
 
 // One whole circuit of a band's clouds.
-pub fn paint_strip(climate: Climate, seed: Int) -> HTMLCanvasElement {
-  pen = new_sheet(bands_width, strip_height, 2.0)
+pub fn paint_strip(climate: Climate, seed: Int, sharpness: F64) -> HTMLCanvasElement {
+  pen = new_sheet(bands_width, strip_height, sharpness)
   var rng = random.new(seed)
   colors = colors_of(climate)
   eddies = scatter_eddies(edit rng, if climate == :squally { 20 } else { 10 })

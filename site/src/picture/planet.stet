@@ -1,8 +1,10 @@
 // The planet: its cap, its bands of cloud and its storm.
 import browser
 import ../rules/district { Climate }
-import ../rules/sky { Sky, row_count }
-import ./layout { Point, band_height, bands_top, bands_width, height, margin, place, sag, width }
+import ../rules/sky { Sky, column_count, row_count }
+import ./layout {
+  Point, band_height, bands_top, bands_width, height, margin, place, sag, tile_width, width,
+}
 import ./marbling { bleed, paint_storm, paint_strip, storm_radius, strip_height }
 import ./pen { Pen, glow, new_sheet, trace_path }
 
@@ -11,34 +13,65 @@ const flat_top: F64 = bands_top - bleed
 const flat_height: F64 = height - flat_top
 const slice_count = 22
 
-// What's painted once and kept.
+// What's painted once and kept. `sharpness` is the strips' pixels to a unit of the picture.
 pub type Clouds {
+  pub readonly sharpness: F64,
   flat: Pen,
   storm: HTMLCanvasElement,
   strips: Map<(Int, Climate), HTMLCanvasElement> = Map(),
+  still: Still? = none,
 }
 
-pub fn Clouds.new() -> Clouds {
-  Clouds { flat: new_sheet(width, flat_height, 2.0), storm: paint_storm() }
+// The planet as it was last drawn, which will do again until the bands move.
+data Still { image: HTMLCanvasElement, climates: List<Climate>, shifts: List<F64>, scale: F64 }
+
+pub fn Clouds.new(sharpness: F64) -> Clouds {
+  Clouds { sharpness, flat: new_sheet(width, flat_height, sharpness), storm: paint_storm() }
 }
 
 // `turns` is how long the bands have been sliding, and may be partway through a turn.
 pub fn Clouds.draw_planet(edit self, pen: Pen, sky: Sky, turns: F64) {
-  draw_cap(pen)
-  @flat.clear_rect(0, 0, width, flat_height)
-  for row, band in sky.bands {
-    @lay_strip(row, band.climate, turns * F64(band.speed) * layout.tile_width)
+  climates = sky.bands.map(band => band.climate)
+  shifts = sky.bands.map(band => turns * F64(band.speed) * tile_width)
+  if turns != turns.floor() { return @paint_planet(pen, climates, shifts) }
+
+  scale = F64(pen.canvas.width) / width
+  if not (@still is some(still)
+      and (still.climates, still.shifts, still.scale) == (climates, shifts, scale)) {
+    sheet = new_sheet(width, height, scale)
+    @paint_planet(sheet, climates, shifts)
+    @still = Still { image: sheet.canvas, climates, shifts, scale }
   }
 
+  if @still is some(still) {
+    pen.draw_image(
+      still.image,
+      0,
+      0,
+      F64(still.image.width) / scale,
+      F64(still.image.height) / scale,
+    )
+  }
+}
+
+fn Clouds.paint_planet(edit self, pen: Pen, climates: [Climate], shifts: [F64]) {
+  draw_cap(pen)
+  @flat.clear_rect(0, 0, width, flat_height)
+  for row, climate in climates { @lay_strip(row, climate, shifts[row]) }
+
+  // The southern cap is one more strip, in shadow.
   @lay_strip(row_count, :squally, 0.0)
   @flat.fill_style = "rgb(12 10 30 / 0.7)"
   @flat.fill_rect(0, bleed + F64(row_count) * band_height + 3.0, width, band_height)
-  bend(pen, @flat.canvas)
+  @bend(pen)
 }
 
 fn Clouds.lay_strip(edit self, row: Int, climate: Climate, shift: F64) {
   key = (row, climate)
-  if not @strips.has(key) { @strips[key] = paint_strip(climate, 7 * row + Int(climate)) }
+  if not @strips.has(key) {
+    @strips[key] = paint_strip(climate, 7 * row + Int(climate), @sharpness)
+  }
+
   strip = @strips.get(key) else panic("the strip was just painted")
 
   // A whole number of pixels keeps the copies' ends from showing.
@@ -54,22 +87,24 @@ fn Clouds.lay_strip(edit self, row: Int, climate: Climate, shift: F64) {
   }
 }
 
-// Copies the flat bands in upright slices, each of which is sheared to follow the curve.
-fn bend(pen: Pen, flat: HTMLCanvasElement) {
+// Copies the flat bands in upright slices, each of which is sheared to follow the curve. They
+// overlap a little, to hide the joins.
+fn Clouds.bend(self, pen: Pen) {
   slice = width / F64(slice_count)
+  wide = slice + 4.0
   for index in 0..slice_count {
     left = F64(index) * slice
     pen.save()
     pen.transform(1, (sag(left + slice) - sag(left)) / slice, 0, 1, left, flat_top + sag(left))
     pen.draw_image(
-      flat,
-      2.0 * left,
+      @flat.canvas,
+      @sharpness * left,
       0,
-      2.0 * (slice + 2.0),
-      2.0 * flat_height,
+      @sharpness * wide,
+      @sharpness * flat_height,
       0,
       0,
-      slice + 2.0,
+      wide,
       flat_height,
     )
     pen.restore()
@@ -104,7 +139,7 @@ fn draw_cap(pen: Pen) {
 // `row` and `column` are those of the storm's northwest tile.
 pub fn Clouds.draw_storm(self, pen: Pen, row: Int, column: F64, seconds: F64) {
   for lap in -1..=1 {
-    eye = place(F64(row) + 0.5, column + 0.5 + F64(lap * sky.column_count))
+    eye = place(F64(row) + 0.5, column + 0.5 + F64(lap * column_count))
     if eye.x < -storm_radius or eye.x > width + storm_radius { continue }
     pen.save()
     pen.translate(eye.x, eye.y)
