@@ -107,6 +107,18 @@ aside :is(h2, h3, p, ol, dl) { margin: 0 }
 
 /* The side panel. */
 
+.brief hgroup { display: grid; gap: 0 }
+.brief hgroup p { color: var(--dim); font-size: 0.75rem; letter-spacing: 0.06em; text-transform: uppercase }
+.brief h2 { font-size: 1.4rem; line-height: 1.2 }
+.aims { display: flex; align-items: center; gap: 0.6rem; color: var(--dim); font-size: 0.82rem; white-space: nowrap }
+.aims > :first-child { margin-inline-end: auto }
+
+.gold { --metal: #ffd166 }
+.silver { --metal: #d5dcec }
+.bronze { --metal: #e09a66 }
+.medal { color: var(--metal) }
+.medal::before { content: ""; display: inline-block; width: 0.75em; height: 0.75em; margin-inline-end: 0.35em; border-radius: 50%; background: var(--metal) }
+
 .figures { display: grid; grid-template-columns: 1fr 0.8fr 1fr; gap: 0.5rem }
 .figures dt { color: var(--dim); font-size: 0.75rem; letter-spacing: 0.06em; text-transform: uppercase }
 .figures dd { margin: 0; font-size: 1.6rem; font-weight: 650; line-height: 1.15; font-variant-numeric: tabular-nums }
@@ -130,3 +142,23 @@ aside :is(h2, h3, p, ol, dl) { margin: 0 }
 
 /* A mouse moors with a click, and loses its aim on the way to this button. */
 @media (hover: hover) and (pointer: fine) { .moor { display: none } }
+
+/* Dialogs. */
+
+dialog { border: 1px solid var(--line); background: var(--panel); color: var(--cream) }
+dialog::backdrop { background: rgb(12 10 30 / 0.55); backdrop-filter: none }
+dialog h2 { font-size: 1.5rem }
+
+.charters ol { display: grid; gap: 0.25rem; padding: 0; list-style: none }
+.charters li { margin: 0 }
+.charters li button { display: flex; align-items: center; gap: 0.75rem; width: 100%; padding: 0.55rem 0.75rem; border-radius: 10px }
+.charters li button:is(:hover, [aria-current="true"]) { background: var(--raised) }
+.charters b { width: 1.2rem; color: var(--gold); font: 1.15rem var(--font-heading); text-align: center }
+.charters strong { margin-inline-end: auto }
+
+/* The result sits low, and leaves the constellation in view. */
+.ending { margin-block: auto 16dvh; text-align: center }
+.ending::backdrop { background: linear-gradient(transparent 25%, rgb(12 10 30 / 0.7)) }
+.ending footer { justify-content: center }
+.award { display: grid; place-items: center; width: 4rem; height: 4rem; margin-inline: auto; border-radius: 50%; background: var(--metal); box-shadow: 0 0 2rem -0.4rem var(--metal); color: var(--night) }
+.award svg { width: 2rem; height: 2rem }

@@ -1,22 +1,35 @@
 // A game of mooring towns in a giant planet's cloud bands.
+import icons { Icon }
 import widgets/dialog
 import widgets/toasts
 import widgets/tooltips
 import ./board { Board }
 import ./inspector { Inspector }
 import ./panel { Figures, Outlook, TurnButtons }
+import ./session
 import ./tray { Tray }
+import ./voyages { Brief, CharterList, Ending }
+
+var shows_charters = false
 
 view Page() {
   <div class="game dark">
-    <header class="masthead"><h1>"Towns on Sliding Clouds"</h1></header>
+    <header class="masthead">
+      <h1>"Towns on Sliding Clouds"</h1>
+      <button class="ghost" aria-label="Charters" on.click={@shows_charters = true}>
+        <Icon name={icons.scroll_text}/><span class="wide-only">"Charters"</span>
+      </button>
+    </header>
     <main>
       <div class="stage"><Board/><Tray/></div>
       <aside>
+        <Brief/>
         <section class="progress" aria-label="Progress"><Figures/><Outlook/><TurnButtons/></section>
         <Inspector/>
       </aside>
     </main>
+    if @shows_charters { <CharterList on.close={@shows_charters = false}/> }
+    if session.shows_ending { <Ending/> }
     <dialog.ConfirmDialog/>
     <toasts.ToastList/>
     <tooltips.Tooltips/>

@@ -3,6 +3,7 @@ import browser
 import icons { Icon }
 import ./hand
 import ./outlook
+import ./picture/constellations { draw_figure, draw_rising_stars, figure_of }
 import ./picture/guides { draw_frame, draw_moorings, draw_threads }
 import ./picture/layout { Point, spot_at }
 import ./picture/night { draw_night }
@@ -44,14 +45,22 @@ fn current_pose() -> Pose {
   )
 }
 
+// This turn's stars don't shine until the playback has carried them up.
+fn stars_in_place() -> Int {
+  session.game.stars - (session.playback?.report.work.count(work => work.deed == :star) else 0)
+}
+
 fn draw(pen: Pen, edit clouds: Clouds, seconds: F64) {
   pose = current_pose()
+  figure = figure_of(session.book.voyage, session.game.stars)
   draw_night(pen, seconds)
   clouds.draw_planet(pen, session.game.sky, pose.turns)
   clouds.draw_storm(pen, session.game.storm.row, pose.storm_column, seconds)
   draw_dusk(pen)
+  draw_figure(pen, figure, stars_in_place(), seconds)
   draw_moorings(pen, session.game.sky, hand.kind)
   draw_town(pen, pose, seconds)
+  draw_rising_stars(pen, figure, stars_in_place(), pose)
   spot = hand.subject else return
   draw_hand(pen, pose, spot, seconds)
   if session.playback is none { draw_threads(pen, outlook.planned, spot, outlook.events) }

@@ -4,6 +4,7 @@ import widgets/dialog
 import ./hand
 import ./outlook
 import ./session
+import ./voyages { Onward }
 import ./wording
 
 pub view Figures() {
@@ -13,7 +14,8 @@ pub view Figures() {
     <div>
       <dt>"Stars"</dt>
       <dd>
-        "{@game.stars}" if @game.goal is some(goal) { <small>" / {goal}"</small> }
+        "{min(@game.stars, @game.goal else @game.stars)}"
+        if @game.goal is some(goal) { <small>" / {goal}"</small> }
       </dd>
     </div>
     <div><dt>"Coins"</dt><dd>"{@game.coins}"</dd></div>
@@ -25,7 +27,13 @@ pub view Outlook() {
   live lead = if hand.trial is none { "As things stand" } else { "With this {hand.kind.name}" }
 
   <p class="outlook" class.hopeful={outlook.ending.outcome() == :won}>
-    "{@lead}, {wording.outlook(outlook.ending)}."
+    if session.is_playing {
+      "{@lead}, {wording.outlook(outlook.ending)}."
+    } else if session.game.outcome() == :won {
+      "The charter is complete."
+    } else {
+      "Time has run out."
+    }
   </p>
 }
 
@@ -33,16 +41,20 @@ pub view TurnButtons() {
   live is_untouched = session.game.moves.is_empty()
 
   <div class="turn-buttons">
-    <button class="primary" disabled={not session.is_playing} on.click={session.end_turn()}>
-      "Next turn"
-    </button>
-    <button class="run" disabled={not session.is_playing} on.click={session.toggle_running()}>
-      if session.is_running {
-        <Icon name={icons.pause}/>"Pause"
-      } else {
-        <Icon name={icons.play}/>"Run"
-      }
-    </button>
+    if session.is_playing or session.playback is not none {
+      <button class="primary" disabled={not session.is_playing} on.click={session.end_turn()}>
+        "Next turn"
+      </button>
+      <button class="run" disabled={not session.is_playing} on.click={session.toggle_running()}>
+        if session.is_running {
+          <Icon name={icons.pause}/>"Pause"
+        } else {
+          <Icon name={icons.play}/>"Run"
+        }
+      </button>
+    } else if not session.shows_ending {
+      <Onward/>
+    }
     <button
       class="icon"
       aria-label="Undo"

@@ -62,3 +62,8 @@ pub fn pass_turns(tab: BrowserTab, count: Int) {
 pub fn figures(tab: BrowserTab) -> List<Text> { tab.texts(css(".figures dd")) }
 
 pub fn described_sky(tab: BrowserTab) -> Text { tab.name_of(board()) }
+
+pub fn choose_voyage(tab: BrowserTab, title: Str) {
+  tab.click("Charters")
+  tab.click(css(".charters strong", text: title))
+}

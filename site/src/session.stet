@@ -20,10 +20,16 @@ pub var playback: Playback? = none
 // Whether turns are passing by themselves.
 pub var is_running = false
 
+// The result is shown once the last turn has been played back, until the player moves on.
+pub var shows_ending = false
+
+pub fn dismiss_ending() { @shows_ending = false }
+
 fn halt() {
   play_back.stop()
   @playback = none
   @is_running = false
+  @shows_ending = false
 }
 
 // Makes the move, or else says why it can't be made.
@@ -53,7 +59,9 @@ action play_back(report: Report) {
   @playback = Playback { report, began: Clock.monotonic() }
   await sleep(seconds(timeline_of(report).work))
   @playback = none
-  if not @is_playing { @is_running = false }
+  if @is_playing { return }
+  @is_running = false
+  @shows_ending = true
 }
 
 fn seconds(count: F64) -> Duration { Duration.from_ms((1000.0 * count).to_int_clamped()) }

@@ -11,6 +11,10 @@ pub const height = 700.0
 
 pub data Point { x: F64, y: F64 }
 
+pub fn Point.toward(self, other: Point, part: F64) -> Point {
+  Point { x: @x + part * (other.x - @x), y: @y + part * (other.y - @y) }
+}
+
 // The bands curve with the planet. This is how far they've dropped at x.
 pub fn sag(x: F64) -> F64 {
   across = (x - width / 2.0) / (width / 2.0)

@@ -1,0 +1,169 @@
+// The charter in hand, the list of them all, and the end of a game.
+import icons { Icon }
+import widgets/dialog
+import ./hand
+import ./rules/charters { Charter, Medal, open_sky_turns }
+import ./rules/logbook { Voyage }
+import ./session
+import ./wording
+
+fn set_out(voyage: Voyage) {
+  hand.let_go()
+  session.set_out(voyage)
+}
+
+fn find_new_planet() {
+  hand.let_go()
+  session.find_new_planet()
+}
+
+fn ask_for_new_planet() {
+  is_under_way = session.is_playing and not session.game.moves.is_empty()
+  if is_under_way
+      and not await dialog.confirm(
+        "Leave this planet?",
+        detail: "Its towns will be lost.",
+        accept: "Leave it",
+        is_destructive: true,
+      ) {
+    return
+  }
+
+  find_new_planet()
+}
+
+pub view Brief() {
+  <section class="brief" aria-label="Your task">
+    match session.book.voyage {
+      :charter(charter) => {
+        <hgroup>
+          <p>"Charter {Int(charter) + 1} of {Charter.all.size}"</p>
+          <h2>{charter.title}</h2>
+        </hgroup>
+        <p>{wording.brief(charter)}</p>
+        <p class="aims">
+          <span>"Chart {charter.constellation}"</span>
+          <span class="medal gold">
+            "by turn {charter.gold}"<span class="sr-only">" for gold"</span>
+          </span>
+          <span class="medal silver">
+            "by {charter.silver}"<span class="sr-only">" for silver"</span>
+          </span>
+        </p>
+      }
+      :open_sky => {
+        <hgroup><p>"Planet {session.book.seed}"</p><h2>"Open Sky"</h2></hgroup>
+        <p>
+          "No charter, and every band is yours. Chart all the stars that you can in {open_sky_turns} turns."
+        </p>
+        <p class="aims">
+          <span>"Your best is {wording.stars(session.book.most_stars)}"</span>
+          <button class="small" on.click={await ask_for_new_planet()}>"New planet"</button>
+        </p>
+      }
+    }
+  </section>
+}
+
+pub view CharterList(on.close) {
+  fn pick(voyage: Voyage) {
+    set_out(voyage)
+    on.close()
+  }
+
+  <dialog.Dialog class="charters" aria-label="Charters" on.close={on.close()}>
+    <h2>"Charters"</h2>
+    <ol>
+      for charter in Charter.all {
+        <Choice
+          voyage={:charter(charter)}
+          mark="{Int(charter) + 1}"
+          title={charter.title}
+          on.pick={pick(:charter(charter))}
+        >
+          if session.book.best_turns.get(charter) is some(turn) {
+            <span class="medal {charter.medal_for(turn).name}">
+              "{charter.medal_for(turn).name}, turn {turn}"
+            </span>
+          } else {
+            <span class="muted">{wording.stars(charter.stars)}</span>
+          }
+        </Choice>
+      }
+      <Choice voyage={:open_sky} mark="∞" title="Open Sky" on.pick={pick(:open_sky)}>
+        <span class="muted">
+          if session.book.most_stars == 0 {
+            "free play"
+          } else {
+            "best: {wording.stars(session.book.most_stars)}"
+          }
+        </span>
+      </Choice>
+    </ol>
+    <footer><button on.click={on.close()}>"Close"</button></footer>
+  </dialog.Dialog>
+}
+
+view Choice(voyage: Voyage, mark: Str, title: Str, children: view(), on.pick) {
+  <li>
+    <button class="plain" aria-current={voyage == session.book.voyage} on.click={on.pick()}>
+      <b aria-hidden="true">{mark}</b><strong>{title}</strong>children()
+    </button>
+  </li>
+}
+
+pub view Ending() {
+  live game = session.game
+
+  <dialog.Dialog class="ending" aria-label="Result" on.close={session.dismiss_ending()}>
+    match session.book.voyage {
+      :charter(charter) if @game.outcome() == :won => <Victory
+        charter={charter}
+        medal={charter.medal_for(@game.turn)}
+      />
+      :charter(charter) => {
+        <h2>"The charter has run out"</h2>
+        <p>"You charted {@game.stars} of {wording.stars(charter.stars)} in {@game.turn} turns."</p>
+      }
+      :open_sky => {
+        <h2>"You charted {wording.stars(@game.stars)}"</h2>
+        <p>"Your best on any planet is {session.book.most_stars}."</p>
+      }
+    }
+    <footer>
+      <button class="ghost" on.click={session.dismiss_ending()}>"Look around"</button>
+      <button autofocus={@game.outcome() != :won} on.click={session.start_over()}>
+        "Play again"
+      </button>
+      <Onward is_first={@game.outcome() == :won}/>
+    </footer>
+  </dialog.Dialog>
+}
+
+view Victory(charter: Charter, medal: Medal) {
+  <div class="award {medal.name}"><Icon name={icons.sparkles}/></div>
+  <h2>"You charted {charter.constellation}"</h2>
+  <p>
+    "Done on turn {session.game.turn}, for a {medal.name} medal."
+    if medal != :gold { " Gold takes {charter.gold} turns or fewer." }
+  </p>
+}
+
+// The way on from a game that's over.
+pub view Onward(is_first: Bool = false) {
+  <button class="primary" autofocus={is_first} on.click={go_on()}>
+    match session.book.voyage {
+      :charter(charter) => if charter.next() is none {
+        "On to the open sky"
+      } else {
+        "Next charter"
+      }
+      :open_sky => "Another planet"
+    }
+  </button>
+}
+
+fn go_on() {
+  :charter(charter) = session.book.voyage else return find_new_planet()
+  set_out(if charter.next() is some(next) { :charter(next) } else { :open_sky })
+}

@@ -1,0 +1,82 @@
+import test_tabs { BrowserTab, css, role, wait }
+import ./player { board, choose_voyage, click_tile, described_sky, figures, open_game, pass_turns }
+
+with test_tabs
+
+// Whether each of the Kite's four stars is lit on the canvas.
+fn lit_stars(tab: BrowserTab) -> List<Bool> {
+  scale = tab.bounding_box(board()).width / 1100.0
+  [(735.0, 96.8), (830.0, 26.4), (885.0, 44.0), (865.0, 88.0)].map(
+    ((x, y)) => tab.color_at(board(), x * scale, y * scale).r > 230
+  )
+}
+
+test "winning a charter lights its stars, earns a medal and leads to the next" {
+  set_time_limit(120s)
+  tab = open_game()
+  click_tile(tab, 2, 8)
+
+  // Eight lenses reach the observatory on turn 9, and it charts one star a turn.
+  pass_turns(tab, 10)
+  wait(3s)
+  expect figures(tab)[0] == "2 / 4" and lit_stars(tab) == [true, true, false, false]
+  pass_turns(tab, 4)
+  expect tab.is_disabled("Next turn") and not tab.is_visible(role(:dialog, "Result"))
+  wait(3s)
+  expect lit_stars(tab) == [true, true, true, true]
+  expect tab.is_visible("Done on turn 14, for a gold medal.")
+  tab.click("Next charter")
+  expect tab.is_visible("Two Doors") and figures(tab) == ["0 / 5", "7", "0 / 35"]
+  tab.click("Charters")
+  expect tab.texts(css(".charters .medal")) == ["gold, turn 14"]
+}
+
+test "a slower win says what gold takes, and can be looked at and undone" {
+  set_time_limit(120s)
+  tab = open_game()
+  click_tile(tab, 2, 3)
+  pass_turns(tab, 16)
+  tab.click("Run")
+  wait(4s)
+  expect tab.is_visible("Done on turn 17, for a silver medal. Gold takes 14 turns or fewer.")
+  tab.click("Look around")
+  click_tile(tab, 2, 0)
+  expect tab.has_text(css(".toasts"), "This game is over.")
+  tab.click("Undo")
+  wait(2s)
+  expect figures(tab)[2] == "16 / 30" and tab.is_enabled("Next turn")
+}
+
+test "a charter can run out, and be played again" {
+  set_time_limit(120s)
+  tab = open_game()
+  pass_turns(tab, 30)
+  wait(2s)
+  expect tab.is_visible("You charted 0 of 4 stars in 30 turns.")
+  tab.click("Play again")
+  expect figures(tab) == ["0 / 4", "4", "0 / 30"]
+}
+
+test "each charter keeps its own game" {
+  tab = open_game()
+  click_tile(tab, 2, 3)
+  tab.click("Run")
+  wait(300ms)
+  choose_voyage(tab, "Heavy Weather")
+  wait(2s)
+  expect figures(tab) == ["0 / 7", "24", "0 / 35"] and described_sky(tab) == "An empty sky."
+  choose_voyage(tab, "First Harvest")
+  expect figures(tab) == ["0 / 4", "0", "1 / 30"]
+}
+
+test "leaving a planet that has a town on it asks first" {
+  tab = open_game()
+  choose_voyage(tab, "Open Sky")
+  click_tile(tab, 0, 0)
+  tab.click("New planet")
+  tab.press("escape")
+  expect figures(tab) == ["0", "20", "0 / 40"] and tab.texts(css(".brief hgroup p")) == ["Planet 1"]
+  tab.click("New planet")
+  tab.click("Leave it")
+  expect figures(tab) == ["0", "24", "0 / 40"] and tab.texts(css(".brief hgroup p")) != ["Planet 1"]
+}
