@@ -37,13 +37,18 @@
 .game {
   --side: 21rem;
   --stage: max(34rem, min(100vw - var(--side) - 3rem, (100dvh - 9.75rem) * 1100 / 700));
+  display: grid;
+  align-content: center;
+  box-sizing: border-box;
   width: fit-content;
+  min-height: 100dvh;
   margin-inline: auto;
   padding: 0 1rem 1rem;
 }
 
 .masthead { display: flex; align-items: center; gap: 0.25rem; height: 3.5rem; margin: 0; padding: 0 }
-.masthead h1 { margin-inline-end: auto; font-size: 1.55rem; font-weight: 600; font-style: italic }
+h1, h2 { font-family: var(--font-heading); letter-spacing: 0 }
+.masthead h1 { margin: 0 auto 0 0; font-size: 1.55rem; font-weight: 600; font-style: italic }
 
 main { display: grid; grid-template-columns: var(--stage) var(--side); gap: 1rem; padding: 0 }
 .stage { display: grid; gap: 0.75rem; align-content: start }
@@ -61,12 +66,14 @@ aside > section {
   background: var(--panel);
 }
 
-aside :is(h2, h3, p, ol, dl) { margin: 0 }
+aside :is(h2, h3, p, ol, dl) { margin: 0; text-wrap: wrap }
 
 /* The picture, and the labels at each end of its bands. */
 
 .board { position: relative; container-type: inline-size; overflow: hidden; border-radius: 14px; box-shadow: 0 0 0 1px var(--line) }
 .board > canvas { display: block; width: 100%; height: auto; aspect-ratio: 1100 / 700; cursor: pointer; touch-action: manipulation }
+
+.board > canvas:focus-visible { outline: 2px solid var(--gold); outline-offset: -2px; border-radius: 14px }
 
 .bands { position: absolute; inset: 0; margin: 0; padding: 0; list-style: none; pointer-events: none; font-size: max(9px, 1.2cqi); font-weight: 600 }
 .bands li { position: absolute; inset-inline: 0; display: flex; justify-content: space-between; align-items: center; translate: 0 -50% }
@@ -162,3 +169,13 @@ dialog h2 { font-size: 1.5rem }
 .ending footer { justify-content: center }
 .award { display: grid; place-items: center; width: 4rem; height: 4rem; margin-inline: auto; border-radius: 50%; background: var(--metal); box-shadow: 0 0 2rem -0.4rem var(--metal); color: var(--night) }
 .award svg { width: 2rem; height: 2rem }
+
+.help { width: min(46rem, 100vw - 2rem); max-width: none }
+.help h2 { outline: none }
+.help p { color: var(--cream) }
+.help ol { display: grid; gap: 0.35rem; padding-inline-start: 1.25rem }
+.help li { margin: 0 }
+.help strong { color: var(--gold) }
+.cast { display: grid; grid-template-columns: repeat(auto-fit, minmax(15rem, 1fr)); gap: 0.25rem 1.25rem; padding: 0; list-style: none }
+.cast li { display: flex; align-items: center; gap: 0.75rem }
+.cast p { margin: 0 }

@@ -4,20 +4,26 @@ import widgets/dialog
 import widgets/toasts
 import widgets/tooltips
 import ./board { Board }
+import ./help { Help }
 import ./inspector { Inspector }
+import ./keys
 import ./panel { Figures, Outlook, TurnButtons }
 import ./session
 import ./tray { Tray }
 import ./voyages { Brief, CharterList, Ending }
 
 var shows_charters = false
+var shows_help = false
 
 view Page() {
-  <div class="game dark">
+  <div class="game dark" on.keydown={keys.hear(event)}>
     <header class="masthead">
       <h1>"Towns on Sliding Clouds"</h1>
       <button class="ghost" aria-label="Charters" on.click={@shows_charters = true}>
         <Icon name={icons.scroll_text}/><span class="wide-only">"Charters"</span>
+      </button>
+      <button class="ghost" aria-label="How to play" on.click={@shows_help = true}>
+        <Icon name={icons.book_open}/><span class="wide-only">"How to play"</span>
       </button>
     </header>
     <main>
@@ -29,6 +35,7 @@ view Page() {
       </aside>
     </main>
     if @shows_charters { <CharterList on.close={@shows_charters = false}/> }
+    if @shows_help { <Help on.close={@shows_help = false}/> }
     if session.shows_ending { <Ending/> }
     <dialog.ConfirmDialog/>
     <toasts.ToastList/>

@@ -112,6 +112,8 @@ fn click(event: PointerEvent) {
 pub view Board() {
   <div class="board">
     <canvas
+      id="board"
+      tabindex="0"
       width="1100"
       height="700"
       role="img"
@@ -119,6 +121,7 @@ pub view Board() {
       on.mount={await animate(element)}
       on.pointermove={if not event.touch { hand.aim(spot_under(event)) }}
       on.pointerleave={if not event.touch { hand.aim(none) }}
+      on.keydown.enter={if hand.cursor is some(spot) { hand.press(spot) }}
       on.click={click(event)}
       on.contextmenu.prevent={hand.turn_door()}
     ></canvas>

@@ -1,7 +1,7 @@
 // What the player is about to moor, and what they're pointing at.
 import ./rules/district { Facing, Kind }
 import ./rules/game { Game, Move, Refusal }
-import ./rules/sky { Spot }
+import ./rules/sky { Spot, column_count, row_count }
 import ./session
 
 pub var kind = Kind.farm
@@ -43,6 +43,12 @@ pub fn choose(chosen: Kind) { @kind = chosen }
 pub fn face(side: Facing) { @facing = side }
 
 pub fn aim(spot: Spot?) { @cursor = spot }
+
+// The first step only shows the cursor. It wraps as the bands do, but stops at the poles.
+pub fn step(rows: Int, columns: Int) {
+  from = @subject else return aim(Spot { row: row_count / 2, column: column_count / 2 })
+  aim(Spot { ..from.beside(columns), row: (from.row + rows).clamp(0, row_count - 1) })
+}
 
 pub fn let_go() {
   @cursor = none

@@ -10,7 +10,7 @@ import ./tray { Portrait }
 import ./wording
 
 pub view Inspector() {
-  <section class="inspector" aria-label="Inspector" tabindex="-1">
+  <section class="inspector" aria-label="Inspector" aria-live="polite" tabindex="-1">
     if hand.subject is some(spot) {
       if session.game.sky.at(spot) is some(district) {
         <Summary title={district.kind.label} district={district} spot={spot}/>

@@ -1,0 +1,48 @@
+// The rules, as the player reads them.
+import widgets/dialog
+import widgets/shortcuts
+import ./keys
+import ./rules/district { Kind }
+import ./tray { Portrait }
+import ./wording
+
+pub view Help(on.close) {
+  <dialog.Dialog class="help" aria-label="How to play" on.close={on.close()}>
+    <h2 tabindex="-1" autofocus>"How to play"</h2>
+    <p>
+      "Farms feed homes, homes grind lenses, and observatories use them to chart stars. Each needs a different band, and the bands never stay still."
+    </p>
+    <ul class="cast">
+      for kind in Kind.all {
+        <li>
+          <Portrait kind={kind}/><p><strong>"{kind.label}. "</strong>{wording.purpose(kind)}</p>
+        </li>
+      }
+    </ul>
+    <h3>"Each turn"</h3>
+    <ol>
+      <li>
+        <strong>"The bands slide. "</strong>
+        "Each goes its own number of tiles, and whatever leaves one edge comes back at the other."
+      </li>
+      <li>
+        <strong>"The storm blows. "</strong>
+        "Districts side by side make a raft. If a raft of one or two stops on any of the storm's four tiles, it's thrown into the storm's other band, so long as there's room for all of it."
+      </li>
+      <li>
+        <strong>"Goods cross. "</strong>
+        "They go between neighbors on a raft, and between bands wherever two doors have stopped face to face. Each crate goes to whoever has least of that good. Districts of one kind share with each other."
+      </li>
+      <li>
+        <strong>"The districts work. "</strong>
+        "One that's in the wrong climate is idle, but still passes goods on."
+      </li>
+    </ol>
+    <p>
+      "There's no luck in it. Point at a tile, or tap it once, to see what would come of mooring there. Click, tap again or press Enter to moor."
+    </p>
+    <h3 class="wide-only">"Keys"</h3>
+    <shortcuts.Sheet class="wide-only" commands={keys.commands}/>
+    <footer><button class="primary" on.click={on.close()}>"Back to the clouds"</button></footer>
+  </dialog.Dialog>
+}

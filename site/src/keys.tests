@@ -1,0 +1,42 @@
+import test_tabs { BrowserTab, css }
+import ./player { described_sky, figures, open_game }
+
+with test_tabs
+
+fn press_all(tab: BrowserTab, keys: Str) {
+  for key in keys.words() { tab.press(key) }
+}
+
+test "the game can be played from the keyboard" {
+  tab = open_game()
+  press_all(tab, "left right right r enter")
+  expect tab.is_visible("In band 3, tile 9, door south")
+    and figures(tab) == ["0 / 4", "0", "0 / 30"]
+  press_all(tab, "n n z")
+  expect described_sky(tab).contains("Farm in band 3, tile 10.") and figures(tab)[2] == "1 / 30"
+}
+
+test "the aim wraps round the planet, and stops at the pole" {
+  tab = open_game()
+  press_all(tab, "3 up up up up right right right right right right")
+  expect tab.is_visible("New dock") and tab.is_visible("In band 1, tile 1, doors north and south")
+  tab.press("escape")
+  expect tab.is_visible("Moor a dock")
+}
+
+test "Enter on a button presses it, and moors nothing" {
+  tab = open_game()
+  tab.press("left")
+  tab.press_in("Next turn", "enter")
+  expect figures(tab) == ["0 / 4", "4", "1 / 30"]
+}
+
+test "keys do nothing to the game while the help is open" {
+  tab = open_game()
+  tab.click("How to play")
+  tab.press("n")
+  expect tab.has_text(css(".help"), "The storm blows.") and figures(tab)[2] == "0 / 30"
+  tab.click("Back to the clouds")
+  tab.press("n")
+  expect figures(tab)[2] == "1 / 30"
+}
