@@ -9,6 +9,7 @@ import ./inspector { Inspector }
 import ./keys
 import ./panel { Figures, Outlook, TurnButtons }
 import ./session
+import ./sound
 import ./tray { Tray }
 import ./voyages { Brief, CharterList, Ending }
 
@@ -24,6 +25,15 @@ view Page() {
       </button>
       <button class="ghost" aria-label="How to play" on.click={@shows_help = true}>
         <Icon name={icons.book_open}/><span class="wide-only">"How to play"</span>
+      </button>
+      <button
+        class="ghost icon sound"
+        aria-label="Sound"
+        aria-pressed={sound.is_on}
+        data-tip="Sound"
+        on.click={sound.toggle()}
+      >
+        <Icon name={if sound.is_on { icons.volume_2 } else { icons.volume_x }}/>
       </button>
     </header>
     <main>

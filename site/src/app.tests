@@ -91,3 +91,11 @@ test "a finger aims with one tap, and moors with another on the same tile" {
   tap_tile(tab, 2, 4)
   expect figures(tab)[1] == "0" and described_sky(tab).contains("Farm in band 3, tile 5.")
 }
+
+test "turning the sound off is remembered" {
+  tab = open_game()
+  expect tab.attribute("Sound", "aria-pressed") == "true"
+  tab.click("Sound")
+  tab.reload()
+  expect tab.attribute("Sound", "aria-pressed") == "false"
+}

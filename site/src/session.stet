@@ -4,6 +4,8 @@ import widgets/toasts
 import ./picture/pose { timeline_of }
 import ./rules/game { Game, Move, Report }
 import ./rules/logbook { Logbook, Voyage }
+import ./sound
+import ./tune
 import ./wording
 
 pub data Playback { report: Report, began: MonotonicTime }
@@ -27,6 +29,7 @@ pub fn dismiss_ending() { @shows_ending = false }
 
 fn halt() {
   play_back.stop()
+  sound.hush()
   @playback = none
   @is_running = false
   @shows_ending = false
@@ -42,6 +45,7 @@ pub fn attempt(move: Move) -> Bool {
 
   halt()
   @saved.change(it => it.write(next))
+  sound.play(tune.mooring)
   true
 }
 
@@ -50,6 +54,7 @@ pub fn end_turn() {
   var next = copy @game
   report = next.end_turn()
   @saved.change(it => it.write(next))
+  sound.play(tune.tune_of(report))
   play_back(report)
 }
 

@@ -63,6 +63,10 @@ fn departure(report: Report, crossing: Crossing) -> F64 {
   F64(crossing.wave) * min(0.12, 0.6 / F64(waves))
 }
 
+pub fn landing_time(report: Report, crossing: Crossing) -> F64 {
+  timeline_of(report).storm + departure(report, crossing) + flight_seconds
+}
+
 fn eased(progress: F64) -> F64 { progress * progress * (3.0 - 2.0 * progress) }
 
 // The pose `seconds` into the turn that `report` describes, which left the sky as `after`.
