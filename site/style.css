@@ -49,9 +49,10 @@
 .masthead { display: flex; align-items: center; gap: 0.25rem; height: 3.5rem; margin: 0; padding: 0 }
 h1, h2 { font-family: var(--font-heading); letter-spacing: 0 }
 .masthead h1 { margin: 0 auto 0 0; font-size: 1.55rem; font-weight: 600; font-style: italic }
+.masthead .sound[aria-pressed="true"]:not(:hover) { background: none }
 
 main { display: grid; grid-template-columns: var(--stage) var(--side); gap: 1rem; padding: 0 }
-.stage { display: grid; gap: 0.75rem; align-content: start }
+.stage { container: stage / inline-size; display: grid; gap: 0.75rem; align-content: start }
 
 /* The panel takes its height from the stage, so that pointing at things never moves the page. */
 aside { display: flex; flex-direction: column; gap: 0.75rem; contain: size; min-height: 34rem }
@@ -179,3 +180,33 @@ dialog h2 { font-size: 1.5rem }
 .cast { display: grid; grid-template-columns: repeat(auto-fit, minmax(15rem, 1fr)); gap: 0.25rem 1.25rem; padding: 0; list-style: none }
 .cast li { display: flex; align-items: center; gap: 0.75rem }
 .cast p { margin: 0 }
+
+/* A narrow stage has no room for a picture beside each name. */
+@container stage (width < 47rem) {
+  .kinds button { flex-direction: column; gap: 0; padding-inline: 0; font-size: 0.78rem; line-height: 1.1 }
+  .kinds span { text-align: center }
+  .kinds .portrait { width: 2.3rem }
+}
+
+@container stage (width < 32rem) {
+  .tray { flex-direction: column }
+  .kinds { gap: 0.3rem }
+  .doors { grid-template-columns: 1fr 1fr; gap: 0.3rem }
+  .doors button { height: 2.25rem }
+  .bands .climate span, .bands .heading { display: none }
+  .bands .reach { font-size: 8px }
+}
+
+/* In a narrow window, everything is in one column, with the task above the picture. */
+@media (width < 58rem) {
+  .game { align-content: start; width: auto; padding-inline: 0.5rem }
+  .masthead h1 { font-size: clamp(1.1rem, 5vw, 1.55rem) }
+  main { grid-template-columns: minmax(0, 1fr); gap: 0.5rem }
+  .stage { gap: 0.5rem }
+  aside { display: contents }
+  aside > section { gap: 0.4rem; padding: 0.6rem 0.8rem }
+  .brief { order: -1; font-size: 0.85rem }
+  .brief hgroup { display: flex; flex-direction: row-reverse; justify-content: space-between; align-items: baseline }
+  .brief h2 { font-size: 1.15rem }
+  .inspector { min-height: 10rem }
+}

@@ -99,3 +99,21 @@ test "turning the sound off is remembered" {
   tab.reload()
   expect tab.attribute("Sound", "aria-pressed") == "false"
 }
+
+test "it fits a phone, and a small laptop without scrolling" {
+  tab = open_game()
+  tab.resize(360, 740)
+  expect not tab.overflows_horizontally(css("html"))
+  tab.resize(1366, 650)
+  expect not tab.overflows_horizontally(css("html"))
+  expect tab.bounding_box(css(".game")).height <= 650.0
+}
+
+test "with reduced motion, a turn jumps straight to its end" {
+  tab = open_game()
+  tab.set_reduced_motion(true)
+  tab.set_frame_rate(20)
+  pass_turns(tab, 1)
+  wait(100ms)
+  expect is_open_door(color_of_tile(tab, 0, 6, down: 44.0))
+}

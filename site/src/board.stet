@@ -34,9 +34,13 @@ fn sharpness_for(canvas: HTMLCanvasElement) -> F64 {
   if F64(canvas.width) > layout.width { 2.0 } else { 1.0 }
 }
 
+fn wants_stillness() -> Bool { Window.matches_media("(prefers-reduced-motion: reduce)") }
+
 fn current_pose() -> Pose {
   game = session.game
-  playback = session.playback else return at_rest(game.sky, game.storm, game.turn)
+  rest = at_rest(game.sky, game.storm, game.turn)
+  playback = session.playback else return rest
+  if wants_stillness() { return rest }
   during(
     playback.report,
     game.sky,
@@ -93,7 +97,7 @@ fn animate(canvas: HTMLCanvasElement) {
     now = await Window.next_frame()
     fit(pen)
     if clouds.sharpness < sharpness_for(canvas) { clouds = Clouds(sharpness_for(canvas)) }
-    draw(pen, edit clouds, now / 1000.0)
+    draw(pen, edit clouds, if wants_stillness() { 0.0 } else { now / 1000.0 })
   }
 }
 
@@ -150,7 +154,7 @@ view BandLabel(row: Int, band: Band) {
     if not band.is_in_reach { <span class="reach">"out of reach"</span> }
     <span class="speed">
       <Icon name={if band.speed > 0 { icons.move_right } else { icons.move_left }}/>
-      <span>"{band.speed.abs()} {if band.speed > 0 { "east" } else { "west" }}"</span>
+      <span>"{band.speed.abs()}"<span class="heading">if band.speed > 0 { " east" } else { " west" }</span></span>
     </span>
   </li>
 }

@@ -15,8 +15,10 @@ pub view Inspector() {
       if session.game.sky.at(spot) is some(district) {
         <Summary title={district.kind.label} district={district} spot={spot}/>
         <p class="stores">"In store: {wording.stores(district).join(", ")}"</p>
-        <Changes district={district} spot={spot}/>
-        if session.is_playing { <Events/> }
+        if session.is_playing {
+          if session.game.sky.bands[spot.row].is_in_reach { <Changes district={district} spot={spot}/> }
+          <Events/>
+        }
       } else {
         <Plan spot={spot}/>
       }
