@@ -177,6 +177,7 @@ dialog h2 { font-size: 1.5rem }
 .help ol { display: grid; gap: 0.35rem; padding-inline-start: 1.25rem }
 .help li { margin: 0 }
 .help strong { color: var(--gold) }
+@media (width >= 48rem) { .help .shortcuts { display: grid; grid-template-columns: repeat(4, 1fr); gap: 0 1.5rem; font-size: 0.85rem } }
 .cast { display: grid; grid-template-columns: repeat(auto-fit, minmax(15rem, 1fr)); gap: 0.25rem 1.25rem; padding: 0; list-style: none }
 .cast li { display: flex; align-items: center; gap: 0.75rem }
 .cast p { margin: 0 }

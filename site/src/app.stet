@@ -13,17 +13,24 @@ import ./sound
 import ./tray { Tray }
 import ./voyages { Brief, CharterList, Ending }
 
-var shows_charters = false
-var shows_help = false
+type Sheet = charters | help
+
+var sheet: Sheet? = none
+
+// Turns shouldn't pass while the player is reading.
+fn show(chosen: Sheet) {
+  session.pause()
+  @sheet = chosen
+}
 
 view Page() {
   <div class="game dark" on.keydown={keys.hear(event)}>
     <header class="masthead">
       <h1>"Towns on Sliding Clouds"</h1>
-      <button class="ghost" aria-label="Charters" on.click={@shows_charters = true}>
+      <button class="ghost" aria-label="Charters" on.click={show(:charters)}>
         <Icon name={icons.scroll_text}/><span class="wide-only">"Charters"</span>
       </button>
-      <button class="ghost" aria-label="How to play" on.click={@shows_help = true}>
+      <button class="ghost" aria-label="How to play" on.click={show(:help)}>
         <Icon name={icons.book_open}/><span class="wide-only">"How to play"</span>
       </button>
       <button
@@ -44,8 +51,8 @@ view Page() {
         <Inspector/>
       </aside>
     </main>
-    if @shows_charters { <CharterList on.close={@shows_charters = false}/> }
-    if @shows_help { <Help on.close={@shows_help = false}/> }
+    if @sheet == Sheet.charters { <CharterList on.close={@sheet = none}/> }
+    if @sheet == Sheet.help { <Help on.close={@sheet = none}/> }
     if session.shows_ending { <Ending/> }
     <dialog.ConfirmDialog/>
     <toasts.ToastList/>

@@ -154,7 +154,12 @@ view BandLabel(row: Int, band: Band) {
     if not band.is_in_reach { <span class="reach">"out of reach"</span> }
     <span class="speed">
       <Icon name={if band.speed > 0 { icons.move_right } else { icons.move_left }}/>
-      <span>"{band.speed.abs()}"<span class="heading">if band.speed > 0 { " east" } else { " west" }</span></span>
+      <span>
+        "{band.speed.abs()}"
+        <span class="heading">
+          if band.speed > 0 { " east" } else { " west" }
+        </span>
+      </span>
     </span>
   </li>
 }

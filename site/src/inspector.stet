@@ -16,7 +16,9 @@ pub view Inspector() {
         <Summary title={district.kind.label} district={district} spot={spot}/>
         <p class="stores">"In store: {wording.stores(district).join(", ")}"</p>
         if session.is_playing {
-          if session.game.sky.bands[spot.row].is_in_reach { <Changes district={district} spot={spot}/> }
+          if session.game.sky.bands[spot.row].is_in_reach {
+            <Changes district={district} spot={spot}/>
+          }
           <Events/>
         }
       } else {
@@ -30,6 +32,7 @@ pub view Inspector() {
       <p class="muted">
         "Try a tile that's marked + to see who it would meet, and when. Or pick a district to look inside."
       </p>
+      <p class="muted">{wording.drift(session.game.storm)}</p>
     }
   </section>
 }

@@ -1,6 +1,5 @@
 // The side panel: how the game stands, and the buttons that move it on.
 import icons { Icon }
-import widgets/dialog
 import ./hand
 import ./outlook
 import ./session
@@ -78,12 +77,5 @@ pub view TurnButtons() {
 
 fn ask_to_start_over() {
   detail = "This game's moves will be lost. Your best results are kept."
-  if await dialog.confirm(
-    "Start over?",
-    detail: detail,
-    accept: "Clear my moves",
-    is_destructive: true,
-  ) {
-    session.start_over()
-  }
+  if await session.may_discard("Start over?", detail, "Clear my moves") { session.start_over() }
 }

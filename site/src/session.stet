@@ -1,5 +1,6 @@
 // The game that's being played, and the turn that's being played back.
 import storage
+import widgets/dialog
 import widgets/toasts
 import ./picture/pose { timeline_of }
 import ./rules/game { Game, Move, Report }
@@ -73,11 +74,21 @@ fn seconds(count: F64) -> Duration { Duration.from_ms((1000.0 * count).to_int_cl
 
 pub fn toggle_running() { @is_running = @is_playing and not @is_running }
 
+pub fn pause() { @is_running = false }
+
 task run {
   run while @is_running and @playback is none
 
   await sleep(80ms)
   end_turn()
+}
+
+// Asks before a game is thrown away. The answer is no if another tab has changed it meanwhile.
+pub fn may_discard(question: Str, detail: Str, accept: Str) -> Bool {
+  pause()
+  asked_about = copy @book
+  is_sure = await dialog.confirm(question, detail: detail, accept: accept, is_destructive: true)
+  is_sure and @book == asked_about
 }
 
 pub fn undo() {

@@ -70,3 +70,26 @@ test "the game goes on when nothing can be saved" {
   pass_turns(tab, 2)
   expect figures(tab) == ["0 / 4", "2", "2 / 30"]
 }
+
+test "opening the help pauses a run" {
+  tab = open_game()
+  tab.click("Run")
+  wait(300ms)
+  tab.click("How to play")
+  wait(3s)
+  expect figures(tab)[2] == "1 / 30"
+}
+
+test "starting over spares a move that another tab made while it was asking" {
+  (first, second) = (open_game(), open_game())
+  pass_turns(first, 1)
+  first.click("Start over")
+  pass_turns(second, 1)
+  first.click("Clear my moves")
+  expect figures(first)[2] == "2 / 30"
+}
+
+test "nothing panics, whatever is clicked" {
+  set_time_limit(120s)
+  open_game().run_random_steps(40)
+}

@@ -19,17 +19,10 @@ fn find_new_planet() {
 
 fn ask_for_new_planet() {
   is_under_way = session.is_playing and not session.game.moves.is_empty()
-  if is_under_way
-      and not await dialog.confirm(
-        "Leave this planet?",
-        detail: "Its towns will be lost.",
-        accept: "Leave it",
-        is_destructive: true,
-      ) {
-    return
+  if not is_under_way { return find_new_planet() }
+  if await session.may_discard("Leave this planet?", "Its towns will be lost.", "Leave it") {
+    find_new_planet()
   }
-
-  find_new_planet()
 }
 
 pub view Brief() {

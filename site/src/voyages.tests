@@ -65,6 +65,9 @@ test "each charter keeps its own game" {
   choose_voyage(tab, "Heavy Weather")
   wait(2s)
   expect figures(tab) == ["0 / 7", "24", "0 / 35"] and described_sky(tab) == "An empty sky."
+  expect tab.is_visible("The storm stays where it is.")
+  choose_voyage(tab, "Far Fields")
+  expect tab.is_visible("The storm drifts 1 tile east each turn.")
   choose_voyage(tab, "First Harvest")
   expect figures(tab) == ["0 / 4", "0", "1 / 30"]
 }

@@ -4,6 +4,7 @@ import ./rules/district { District, Good, Kind, capacity }
 import ./rules/forecast { Happening, Load }
 import ./rules/game { Game, Refusal }
 import ./rules/sky { Sky, Spot, all_spots }
+import ./rules/storm { Storm }
 
 pub table brief(charter: Charter) -> Str {
   :first_harvest => "These homes grind lenses for the observatory, but they're hungry. Moor a farm in the sunlit band, with its door north. Then let the turns pass."
@@ -36,6 +37,11 @@ pub fn one(kind: Kind) -> Text {
 }
 
 pub fn place(spot: Spot) -> Text { "band {spot.row + 1}, tile {spot.column + 1}" }
+
+pub fn drift(storm: Storm) -> Text {
+  if storm.drift == 0 { return "The storm stays where it is." }
+  "The storm drifts {storm.drift.abs().with_noun("tile", "tiles")} {if storm.drift > 0 { "east" } else { "west" }} each turn."
+}
 
 pub fn doors(district: District) -> Text {
   if district.kind == :dock { "doors north and south" } else { "door {district.facing.name}" }

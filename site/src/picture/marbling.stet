@@ -63,6 +63,10 @@ pub fn paint_strip(climate: Climate, seed: Int, sharpness: F64) -> HTMLCanvasEle
   eddies = scatter_eddies(edit rng, if climate == :squally { 20 } else { 10 })
   phase = rng.float() * tau
 
+  // An eddy can pull the top edge down further than the band above reaches.
+  pen.fill_style = colors[0]
+  pen.fill_rect(0, 2.0 * bleed - 1.0, bands_width, strip_height)
+
   // Each stripe is painted from its top edge down, over the last.
   for stripe in 0..stripe_count {
     top = bleed + (F64(stripe) + 0.5 * rng.float()) * (band_height + 8.0) / F64(stripe_count) - 2.0
