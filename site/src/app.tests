@@ -117,3 +117,18 @@ test "with reduced motion, a turn jumps straight to its end" {
   wait(100ms)
   expect is_open_door(color_of_tile(tab, 0, 6, down: 44.0))
 }
+
+// Food's mark is green, at the left of the gasbag, and a lens's is blue, at the right.
+test "the picture shows who has food and who has lenses" {
+  tab = open_game()
+  click_tile(tab, 2, 3)
+  pass_turns(tab, 2)
+  wait(3s)
+  has_food = [(2, 5), (1, 4), (1, 5)]
+    .map(((row, column)) => color_of_tile(tab, row, column, right: -27.0, down: 27.5))
+    .map(color => color.g > color.r + 40 and color.g > color.b + 80)
+  has_lenses = [(2, 5), (1, 4), (1, 5)]
+    .map(((row, column)) => color_of_tile(tab, row, column, right: 15.0, down: 27.5))
+    .map(color => color.b > color.r + 60)
+  expect has_food == [true, false, false] and has_lenses == [false, true, false]
+}

@@ -60,9 +60,11 @@ pub fn draw_figure(pen: Pen, figure: Figure, charted: Int, seconds: F64) {
     line(pen, color, 1.4, [figure.stars[from], figure.stars[to]])
   }
 
+  // Stars are drawn smaller as the sky fills up.
+  size = (10.0 - F64(charted) / 12.0).clamp(4.0, 9.0)
   for index, star in figure.stars {
     if index < charted {
-      draw_star(pen, star, 9.0 + (2.0 * seconds + F64(index)).sin())
+      draw_star(pen, star, size + (2.0 * seconds + F64(index)).sin())
     } else {
       disc(pen, "#8f88c4", star.x, star.y, 4.2)
       disc(pen, "#16123a", star.x, star.y, 2.8)

@@ -52,3 +52,21 @@ test "running out of time sets no best turn" {
   book.write(game)
   expect game.outcome() == :out_of_time and book.best_turns.is_empty()
 }
+
+// On this planet the sheltered band runs at -3, over a sunlit one at -1 and a clear one at 3.
+test "the open sky's best is the most stars in a finished game, on any planet" {
+  var book = Logbook {}
+  book.find_new_planet(14)
+  var game = book.game()
+  game.play(:moor(Spot { row: 0, column: 0 }, :home, :south))
+  game.play(:moor(Spot { row: 1, column: 0 }, :farm, :north))
+  game.play(:moor(Spot { row: 1, column: 2 }, :dock, :north))
+  game.play(:moor(Spot { row: 2, column: 2 }, :observatory, :north))
+  for _ in 0..39 { game.play(:end_turn) }
+  book.write(game)
+  expect game.stars > 0 and book.most_stars == 0
+  game.play(:end_turn)
+  book.write(game)
+  book.find_new_planet(15)
+  expect book.most_stars == game.stars and book.game().moves.is_empty()
+}
