@@ -1,6 +1,6 @@
 // A game in play: the player's moves, and the order of a turn.
 import ./district { District, Facing, Good, Kind }
-import ./sky { Sky, Spot, have_same_districts }
+import ./sky { Sky, Spot, have_same_districts, have_same_weather }
 import ./storm { Storm }
 import ./trade { Crossing, accounts_for, trade }
 import ./work { Work, work }
@@ -108,7 +108,7 @@ pub fn Game.end_turn(edit self) -> Report {
   claim result.before == old @sky and result.slid == result.before.slid()
   claim @storm == (old @storm).drifted() and result.blown == @storm.blow(result.slid)
   claim accounts_for(result.crossings, result.blown, result.traded)
-  claim have_same_districts(@sky, result.blown)
+  claim have_same_districts(@sky, result.blown) and have_same_weather(@sky, old @sky)
 
   // Until the districts go to work, not a crate is lost or made.
   claim every good: Good { result.traded.crates(good) == (old @sky).crates(good) }

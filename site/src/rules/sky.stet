@@ -72,6 +72,7 @@ pub fn Sky.at(self, spot: Spot) -> District? { @bands[spot.row].tiles[spot.colum
 pub fn Sky.find(self, id: Int) -> Spot? { all_spots().first_where(spot => @at(spot)?.id == id) }
 
 pub fn Sky.put(edit self, spot: Spot, tile: District?) {
+  claim have_same_weather(self, old self)
   claim every other: Spot {
     @at(other) == if other == spot { tile } else { (old self).at(other) }
   }
@@ -88,7 +89,15 @@ pub spec fn Sky.crates(self, good: Good) -> Int {
   @bands.sum(band => band.tiles.sum(tile => crates_in(tile, good)))
 }
 
-// The same district is on every tile, whatever has happened to its store.
+pub spec fn have_same_weather(a: Sky, b: Sky) -> Bool {
+  every row: Row {
+    a.bands[row].speed == b.bands[row].speed
+      and a.bands[row].climate == b.bands[row].climate
+      and a.bands[row].is_in_reach == b.bands[row].is_in_reach
+  }
+}
+
+// The same district is on every tile of the same bands, whatever has happened to its store.
 pub spec fn have_same_districts(a: Sky, b: Sky) -> Bool {
   every spot: Spot {
     a.at(spot).map(it => it.emptied()) == b.at(spot).map(it => it.emptied())

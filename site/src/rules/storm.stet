@@ -1,6 +1,8 @@
 // The red storm, which throws small rafts from one band into the next.
 import ./district { Good }
-import ./sky { Band, Column, Row, Sky, Speed, Spot, column_count, east_of, row_count }
+import ./sky {
+  Band, Column, Row, Sky, Speed, Spot, column_count, east_of, have_same_weather, row_count,
+}
 
 // The storm lies on the line between the band `row` and the one below. It's two tiles wide, and
 // `column` is the western one.
@@ -9,6 +11,8 @@ pub data Storm { row: Row, column: Column, drift: Speed = 0 } where row < row_co
 pub fn Storm.drifted(self) -> Storm { Storm { ..self, column: east_of(@column, @drift) } }
 
 pub fn Storm.covers(self, column: Column) -> Bool {
+  claim result == ((column - @column).floor_mod(column_count) < 2)
+
   column == @column or column == east_of(@column, 1)
 }
 
@@ -73,6 +77,7 @@ pub fn Storm.blow(self, before: Sky) -> Sky {
   }
 
   claim every good: Good { result.crates(good) == before.crates(good) }
+  claim have_same_weather(result, before)
 
   var after = copy before
   for column in 0..column_count {

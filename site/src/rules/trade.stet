@@ -13,6 +13,17 @@ table stage(kind: Kind, good: Good) -> Int {
 
 // Districts of one kind share, until neither has two crates more than the other.
 fn would_take(taker: District, giver: District, good: Good) -> Bool {
+  // Nobody gives what they haven't got, or gets what they have no room for.
+  claim if result { giver.stock(good) > 0 and taker.room_for(good) > 0 }
+
+  // A hungry home is never refused by a farm or a dock that has food.
+  claim if good == :food
+      and taker.kind == :home
+      and taker.food == 0
+      and giver.kind is :farm | :dock {
+    result == (giver.food > 0)
+  }
+
   if giver.stock(good) == 0 or taker.room_for(good) == 0 { return false }
   if giver.kind == taker.kind { return giver.stock(good) >= taker.stock(good) + 2 }
   stage(giver.kind, good) < stage(taker.kind, good)
@@ -163,6 +174,7 @@ pub fn trade(edit sky: Sky) -> List<Crossing> {
   claim accounts_for(result, old sky, sky)
   claim every good: Good { sky.crates(good) == (old sky).crates(good) }
   claim is_settled(sky)
+  claim never uses Sky.put except [hand_over]
 
   var crossings = List<Crossing>(), wave = 0
   loop {
