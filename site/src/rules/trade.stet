@@ -92,11 +92,36 @@ fn neediest(sky: Sky, from: Spot, good: Good) -> Spot? {
     .min_by(to => stock_at(sky, to, good))
 }
 
+// This falls with every crate that crosses, since the crate either goes further along its road or
+// evens out two stores. That's why trade comes to an end.
+spec fn unrest(sky: Sky) -> Int {
+  claim result >= 0
+
+  sky.bands.sum(band => band.tiles.sum(unrest_of))
+}
+
+spec fn unrest_of(tile: District?) -> Int {
+  opaque
+
+  claim result >= 0
+
+  unrest_in(tile, :food) + unrest_in(tile, :lenses)
+}
+
+spec fn unrest_in(tile: District?, good: Good) -> Int {
+  claim result >= 0
+
+  district = tile else return 0
+  crates = district.stock(good)
+  crates * crates + 20 * (2 - stage(district.kind, good)) * crates
+}
+
 // Every crate that moves is moved here, so every caller has to prove that it goes to the right
 // district.
 fn hand_over(edit sky: Sky, crossing: Crossing) {
   proved require is_first_in_line(sky, crossing.from, crossing.to, crossing.good)
   claim have_same_districts(sky, old sky)
+  claim unrest(sky) < unrest(old sky)
   claim every good: Good { sky.crates(good) == (old sky).crates(good) }
   claim every spot: Spot {
     every good: Good {
@@ -107,8 +132,21 @@ fn hand_over(edit sky: Sky, crossing: Crossing) {
   Crossing { from, to, good, .. } = crossing
   giver = sky.at(from) else panic("a crate can only leave a district")
   taker = sky.at(to) else panic("a crate can only go to a district")
-  sky.put(from, giver.with_more(good, -1))
-  sky.put(to, taker.with_more(good, 1))
+  proof crossing_calms(giver, taker, good)
+  restock(edit sky, from, giver.with_more(good, -1))
+  restock(edit sky, to, taker.with_more(good, 1))
+}
+
+fn restock(edit sky: Sky, spot: Spot, district: District) {
+  claim unrest(sky) == unrest(old sky) - unrest_of((old sky).at(spot)) + unrest_of(district)
+
+  sky.put(spot, district)
+}
+
+proof fn crossing_calms(giver: District, taker: District, good: Good) {
+  require would_take(taker, giver, good)
+  claim unrest_of(giver.with_more(good, -1)) + unrest_of(taker.with_more(good, 1))
+    < unrest_of(giver) + unrest_of(taker)
 }
 
 // One crate's trip through one pair of doors. Each district sends at most one crate of each good
@@ -145,7 +183,7 @@ spec fn is_settled(sky: Sky) -> Bool {
 fn send_wave(edit sky: Sky, wave: Int) -> List<Crossing> {
   claim accounts_for(result, old sky, sky)
   claim every good: Good { sky.crates(good) == (old sky).crates(good) }
-  claim if result.is_empty() { is_settled(sky) }
+  claim if result.is_empty() { is_settled(sky) } else { unrest(sky) < unrest(old sky) }
 
   var crossings = List<Crossing>()
   for index, from in all_spots() {
@@ -174,10 +212,13 @@ pub fn trade(edit sky: Sky) -> List<Crossing> {
   claim accounts_for(result, old sky, sky)
   claim every good: Good { sky.crates(good) == (old sky).crates(good) }
   claim is_settled(sky)
+  claim terminates
   claim never uses Sky.put except [hand_over]
 
   var crossings = List<Crossing>(), wave = 0
   loop {
+    decreases unrest(sky)
+
     sent = send_wave(edit sky, wave)
     if sent.is_empty() { return crossings }
     crossings.append(sent)
