@@ -1,105 +1,12 @@
-// The canvas, which is drawn afresh on every frame.
+// The canvas, its pointer and the labels on its bands.
 import browser
 import icons { Icon }
 import ./hand
-import ./outlook
-import ./picture/constellations { draw_figure, draw_rising_stars, figure_of }
-import ./picture/guides { draw_frame, draw_moorings, draw_threads }
 import ./picture/layout { Point, spot_at }
-import ./picture/night { draw_night }
-import ./picture/pen { Pen, cream }
-import ./picture/planet { Clouds, draw_dusk }
-import ./picture/pose { Pose, at_rest, during }
-import ./picture/town { draw_piece, draw_town }
 import ./rules/sky { Band, Spot }
-import ./wording
+import ./scene { animate }
 import ./session
-
-// Gives the canvas a pixel for each of the screen's, and its pen the picture's units.
-fn fit(pen: Pen) {
-  canvas = pen.canvas
-  pixels = (F64(canvas.client_width) * min(window.device_pixel_ratio, 2.0)).to_int_clamped(1, 4096)
-  scale = F64(pixels) / layout.width
-  if canvas.width != pixels {
-    canvas.width = pixels
-    canvas.height = (layout.height * scale).to_int_clamped(1, 4096)
-  }
-
-  pen.set_transform(scale, 0, 0, scale, 0, 0)
-  pen.line_cap = :round
-  pen.line_join = :round
-}
-
-fn sharpness_for(canvas: HTMLCanvasElement) -> F64 {
-  if F64(canvas.width) > layout.width { 2.0 } else { 1.0 }
-}
-
-fn wants_stillness() -> Bool { Window.matches_media("(prefers-reduced-motion: reduce)") }
-
-fn current_pose() -> Pose {
-  game = session.game
-  rest = at_rest(game.sky, game.storm, game.turn)
-  playback = session.playback else return rest
-  if wants_stillness() { return rest }
-  during(
-    playback.report,
-    game.sky,
-    game.turn,
-    F64((Clock.monotonic() - playback.began).ms()) / 1000.0,
-  )
-}
-
-// This turn's stars don't shine until the playback has carried them up.
-fn stars_in_place() -> Int {
-  session.game.stars - (session.playback?.report.work.count(work => work.deed == :star) else 0)
-}
-
-fn draw(pen: Pen, edit clouds: Clouds, seconds: F64) {
-  pose = current_pose()
-  figure = figure_of(session.book.voyage, session.game.stars)
-  draw_night(pen, seconds)
-  clouds.draw_planet(pen, session.game.sky, pose.turns)
-  clouds.draw_storm(pen, session.game.storm.row, pose.storm_column, seconds)
-  draw_dusk(pen)
-  draw_figure(pen, figure, stars_in_place(), seconds)
-  draw_moorings(pen, session.game.sky, hand.kind)
-  draw_town(pen, pose, seconds)
-  draw_rising_stars(pen, figure, stars_in_place(), pose)
-  spot = hand.subject else return
-  draw_hand(pen, pose, spot, seconds)
-  if session.playback is none { draw_threads(pen, outlook.planned, spot, outlook.events) }
-}
-
-fn draw_hand(pen: Pen, pose: Pose, spot: Spot, seconds: F64) {
-  if hand.cursor is none {
-    // The selection rides along with its district.
-    piece = pose.pieces.first_where(piece => piece.district.id == hand.selected) else return
-    return draw_frame(pen, piece.row, piece.column, cream)
-  }
-
-  draw_frame(
-    pen,
-    F64(spot.row),
-    F64(spot.column),
-    if hand.objection is none { cream } else { "#ff9d8a" },
-  )
-  if hand.trial is some(trial) {
-    ghost =
-      at_rest(trial.sky, trial.storm, trial.turn).pieces.first_where(piece => piece.spot == spot)
-    if ghost is some(piece) { draw_piece(pen, piece, seconds, opacity: 0.8) }
-  }
-}
-
-fn animate(canvas: HTMLCanvasElement) {
-  pen = canvas.get_context("2d") else return
-  var clouds = Clouds(sharpness_for(canvas))
-  loop {
-    now = await Window.next_frame()
-    fit(pen)
-    if clouds.sharpness < sharpness_for(canvas) { clouds = Clouds(sharpness_for(canvas)) }
-    draw(pen, edit clouds, if wants_stillness() { 0.0 } else { now / 1000.0 })
-  }
-}
+import ./wording
 
 fn spot_under(event: PointerEvent) -> Spot? {
   spot_at(Point {
@@ -120,7 +27,7 @@ pub view Board() {
       tabindex="0"
       width="1100"
       height="700"
-      role="img"
+      role="application"
       aria-label={wording.sky(session.game.sky)}
       on.mount={await animate(element)}
       on.pointermove={if not event.touch { hand.aim(spot_under(event)) }}
