@@ -81,7 +81,6 @@ pub fn Storm.blow(self, before: Sky) -> Sky {
 
   var after = copy before
   for column in 0..column_count {
-    invariant every good: Good { after.crates(good) == before.crates(good) }
     invariant every spot: Spot {
       after.at(spot) == before.at(
         if spot.column < column and @swaps(before, spot.column) { @across(spot) } else { spot }
@@ -119,25 +118,11 @@ pub proof fn does_no_harm(storm: Storm, before: Sky, spot: Spot) {
     after.at(spot) == before.at(spot)
   }
 
-  leaves_if_swapped(storm, before, spot)
-  if before.at(east) is not none {
-    leaves_if_swapped(storm, before, east)
-    if other != spot { neighbors_go_together(storm, before, spot) }
-  }
+  if before.at(east) is not none { leaves_if_swapped(storm, before, east) }
 }
 
 proof fn leaves_if_swapped(storm: Storm, before: Sky, spot: Spot) {
   require before.at(spot) is not none
   claim (storm.blow(before).at(spot) is none)
     == (storm.across(spot) != spot and storm.swaps(before, spot.column))
-}
-
-proof fn neighbors_go_together(storm: Storm, before: Sky, spot: Spot) {
-  spec east = Spot { ..spot, column: east_of(spot.column, 1) }
-
-  require storm.across(spot) != spot and before.at(spot) is not none and before.at(east) is not none
-
-  claim storm.swaps(before, spot.column) == storm.swaps(before, east.column)
-
-  prove east_of(east.column, -1) == spot.column
 }
