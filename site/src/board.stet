@@ -20,6 +20,10 @@ fn click(event: PointerEvent) {
   if event.touch { hand.tap(spot) } else { hand.press(spot) }
 }
 
+fn press_at_cursor() {
+  if hand.cursor is some(spot) { hand.press(spot) }
+}
+
 pub view Board() {
   <div class="board">
     <canvas
@@ -27,12 +31,14 @@ pub view Board() {
       tabindex="0"
       width="1100"
       height="700"
-      role="application"
+      role="button"
+      aria-roledescription="game board"
       aria-label={wording.sky(session.game.sky)}
       on.mount={await animate(element)}
       on.pointermove={if not event.touch { hand.aim(spot_under(event)) }}
       on.pointerleave={if not event.touch { hand.aim(none) }}
-      on.keydown.enter={if hand.cursor is some(spot) { hand.press(spot) }}
+      on.keydown.enter={press_at_cursor()}
+      on.keydown.space.prevent={press_at_cursor()}
       on.click={click(event)}
       on.contextmenu.prevent={hand.turn_door()}
     ></canvas>

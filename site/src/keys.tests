@@ -1,5 +1,5 @@
 import test_tabs { BrowserTab, css }
-import ./player { described_sky, figures, open_game }
+import ./player { board, described_sky, figures, open_game }
 
 with test_tabs
 
@@ -39,4 +39,12 @@ test "keys do nothing to the game while the help is open" {
   tab.click("Back to the clouds")
   tab.press("n")
   expect figures(tab)[2] == "1 / 30"
+}
+
+test "the door turns back again, by its key or by a right click" {
+  tab = open_game()
+  press_all(tab, "r r")
+  expect tab.attribute("Door north", "aria-pressed") == "true"
+  tab.right_click(board())
+  expect tab.attribute("Door south", "aria-pressed") == "true" and figures(tab)[1] == "4"
 }

@@ -48,3 +48,15 @@ test "the storm's next throw is foretold" {
   expect tab.texts(css(".events li")).first()
     == "in 1 The storm throws it south, into a sheltered band"
 }
+
+// The dock gets two crates on turn 2, and the homes turn them into two lenses.
+test "a district's forecast has both what it gets and what it gives" {
+  tab = open_game()
+  click_tile(tab, 2, 3)
+  point(tab, 1, 7)
+  expect tab.texts(css(".events li"))[..3] == [
+    "in 1 Meets an observatory",
+    "in 2 Meets a farm, gets 2 food",
+    "in 5 Meets an observatory, gives 2 lenses",
+  ]
+}
