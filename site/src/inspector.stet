@@ -30,7 +30,7 @@ pub view Inspector() {
         <hgroup><h3>"Moor {wording.one(hand.kind)}"</h3><p>{wording.purpose(hand.kind)}</p></hgroup>
       </header>
       <p class="muted">
-        "Try a tile that's marked + to see who it would meet, and when. Or pick a district to look inside."
+        "Try any open tile to see who it would meet, and when. A + marks one where it can start work at once. Or pick a district to look inside."
       </p>
       <p class="muted">{wording.drift(session.game.storm)}</p>
     }
