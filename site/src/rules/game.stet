@@ -44,14 +44,53 @@ pub fn Game.new(setup: Setup) -> Game {
 }
 
 pub fn Game.outcome(self) -> Outcome {
+  // A goal that's reached on the last turn still wins.
+  claim (result == :won) == (@goal is some(goal) and @stars >= goal)
+  claim (result == :playing) == (result != :won and @turn < @last_turn)
+
   if @goal is some(goal) and @stars >= goal { return :won }
   if @turn == @last_turn { :out_of_time } else { :playing }
 }
 
 pub fn salvage_value(kind: Kind) -> Int { kind.cost / 2 }
 
+// What a move adds to the purse at once, which is negative if it has a price.
+spec fn payment_for(sky: Sky, move: Move) -> Int {
+  match move {
+    :moor(_, kind, _) => -kind.cost
+    :turn_door(_) => -1
+    :salvage(spot) => (sky.at(spot)?.kind.cost else 0).floor_div(2)
+    :end_turn => 0
+  }
+}
+
+spec fn target_of(move: Move) -> Spot? {
+  match move {
+    :moor(spot, _, _) | :turn_door(spot) | :salvage(spot) => spot
+    :end_turn => none
+  }
+}
+
+// Whether this is a true reason to refuse the move. Several may be.
+spec fn Game.is_barred(self, move: Move, reason: Refusal) -> Bool {
+  if reason == :game_over { return @outcome() != :playing }
+  spot = target_of(move) else return false
+  match reason {
+    :out_of_reach => not @sky.bands[spot.row].is_in_reach
+    :taken => move is :moor(_, _, _) and @sky.at(spot) is not none
+    :nothing_there => move is not :moor(_, _, _) and @sky.at(spot) is none
+    :no_door_to_turn => move is :turn_door(_) and @sky.at(spot)?.kind == Kind.dock
+    else => @coins + payment_for(@sky, move) < 0
+  }
+}
+
 // Why a move isn't allowed, or none if it is.
 pub fn Game.refusal(self, move: Move) -> Refusal? {
+  claim if result is some(reason) { @is_barred(move, reason) }
+  claim if result is none {
+    every reason: Refusal { not @is_barred(move, reason) }
+  }
+
   if @outcome() != :playing { return :game_over }
   match move {
     :moor(spot, _, _) | :turn_door(spot) | :salvage(spot) if not @sky.bands[spot.row].is_in_reach =>
@@ -68,6 +107,38 @@ pub fn Game.refusal(self, move: Move) -> Refusal? {
 pub fn Game.play(edit self, move: Move) {
   claim fails == ((old self).refusal(move) is not none)
   claim if fails { identical(self, old self) }
+
+  // A move changes its own tile and the purse, and nothing else.
+  claim if succeeds and target_of(move) is some(spot) {
+    @coins == old @coins + payment_for(old @sky, move)
+      and have_same_weather(@sky, old @sky)
+      and (every other: Spot { other == spot or @sky.at(other) == (old @sky).at(other) })
+      and (@storm, @turn, @stars) == (old @storm, old @turn, old @stars)
+  }
+
+  claim @goal == old @goal and @last_turn == old @last_turn
+  claim if succeeds { @moves == old @moves + [move] }
+
+  // A new district has nothing in store, and one whose door is turned keeps all that it has.
+  claim if succeeds and move is :moor(spot, kind, facing) {
+    @sky.at(spot) is some(moored) and moored == District { id: moored.id, kind, facing }
+  }
+
+  claim if succeeds and move is :turn_door(spot) {
+    (old @sky).at(spot) is some(was)
+      and @sky.at(spot) is some(now)
+      and now.facing != was.facing
+      and District { ..now, facing: was.facing } == was
+  }
+
+  claim if succeeds and move is :salvage(spot) { @sky.at(spot) is none }
+
+  // Only a turn can change a band that's out of reach.
+  claim if move != :end_turn {
+    every spot: Spot {
+      (old @sky).bands[spot.row].is_in_reach or @sky.at(spot) == (old @sky).at(spot)
+    }
+  }
 
   // Mooring never disturbs a district that's already there.
   claim if move is :moor(_, _, _) {

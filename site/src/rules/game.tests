@@ -1,4 +1,4 @@
-import ./sketch { lines_of, sketch }
+import ./sketch { lines_of, sketch, stock_up, stocks }
 
 const farm_spot = Spot { row: 0, column: 0 }
 
@@ -17,6 +17,21 @@ test "mooring, turning a door and salvaging each have their price" {
   expect game.coins == 5 and lines_of(game.sky)[0] == "f..........."
   game.play(:salvage(farm_spot))
   expect game.coins == 7 and lines_of(game.sky)[0] == "............"
+}
+
+test "a turned door keeps the store, and salvage pays nothing for it" {
+  var game = game_on(["H"])
+  stock_up(edit game.sky, 0, 0, :food, 2)
+  stock_up(edit game.sky, 0, 0, :lenses, 3)
+  game.play(:turn_door(farm_spot))
+  expect stocks(game.sky, :food) == [2] and stocks(game.sky, :lenses) == [3]
+  game.play(:salvage(farm_spot))
+  expect game.coins == 10 - 1 + 2
+}
+
+test "no door can be turned in a band that's out of reach, even with coins to spare" {
+  var game = game_on(["", "", "", "", "F"])
+  expect game.play(:turn_door(Spot { row: 4, column: 0 })) fails Refusal.out_of_reach
 }
 
 test "each refusal has its reason" {
