@@ -1,5 +1,5 @@
 // How goods cross from one district to another.
-import ./district { District, Good, Kind }
+import ./district { District, Good, Kind, capacity }
 import ./sky { Sky, Spot, all_spots, have_same_districts, row_count }
 
 // Goods go from those who make them, through docks, to those who use them. This is how far along
@@ -11,8 +11,20 @@ table stage(kind: Kind, good: Good) -> Int {
   _     | _       => 2
 }
 
+// Goods go from their maker, through docks, to their user, and never back.
+spec fn is_onward(giver: Kind, taker: Kind, good: Good) -> Bool {
+  (maker, user) = if good == :food { (Kind.farm, Kind.home) } else { (Kind.home, Kind.observatory) }
+  giver == maker and (taker == :dock or taker == user) or giver == :dock and taker == user
+}
+
 // Districts of one kind share, until neither has two crates more than the other.
 fn would_take(taker: District, giver: District, good: Good) -> Bool {
+  claim result
+    == (giver.stock(good) > 0
+      and taker.stock(good) < capacity(taker.kind, good)
+      and (is_onward(giver.kind, taker.kind, good)
+        or giver.kind == taker.kind and giver.stock(good) - taker.stock(good) > 1))
+
   // Nobody gives what they haven't got, or gets what they have no room for.
   claim if result { giver.stock(good) > 0 and taker.room_for(good) > 0 }
 
@@ -44,6 +56,11 @@ pub spec fn are_aligned(sky: Sky, a: Spot, b: Spot) -> Bool {
 // a tie, since they're about to slide away.
 pub fn partners(sky: Sky, spot: Spot) -> List<Spot> {
   claim every other: Spot { result.has(other) == are_aligned(sky, spot, other) }
+  claim every later in 0..result.size {
+    every earlier in 0..later {
+      tie_rank(spot, result[earlier]) < tie_rank(spot, result[later])
+    }
+  }
 
   var found = List<Spot>()
   here = sky.at(spot) else return found
@@ -74,10 +91,21 @@ spec fn may_cross(sky: Sky, from: Spot, to: Spot, good: Good) -> Bool {
   are_aligned(sky, from, to) and is_wanted(sky, from, to, good)
 }
 
-// Nobody else who could have this crate has less of the good in store.
+// A tie goes north, south, west and then east.
+spec fn tie_rank(from: Spot, to: Spot) -> Int {
+  if to.row < from.row { return 0 }
+  if to.row > from.row { return 1 }
+  if from.column - to.column is 1 | -11 { 2 } else { 3 }
+}
+
+// Nobody else who could have this crate has less of the good in store, or wins a tie for it.
 spec fn is_first_in_line(sky: Sky, from: Spot, to: Spot, good: Good) -> Bool {
   may_cross(sky, from, to, good) and every other: Spot {
-    if may_cross(sky, from, other, good) { stock_at(sky, to, good) <= stock_at(sky, other, good) }
+    if may_cross(sky, from, other, good) {
+      stock_at(sky, to, good) < stock_at(sky, other, good)
+        or stock_at(sky, to, good) == stock_at(sky, other, good)
+          and tie_rank(from, to) <= tie_rank(from, other)
+    }
   }
 }
 

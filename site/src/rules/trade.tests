@@ -1,3 +1,4 @@
+import ./sky { Column }
 import ./sketch { scattered, sketch, stock_up, stocks }
 
 // Each district's food, after a trade in which the first tile of the top band began with `crates`.
@@ -39,6 +40,23 @@ test "each crate goes to whoever has least just then" {
 
 test "in a tie, the district that's about to slide away goes first" {
   expect food_after(["fH", "H"], 1) == [0, 0, 1]
+}
+
+// The dock's four partners are all empty, so each crate goes to the next in the order of ties.
+test "a tie goes north, south, west and then east, even round the edge" (column: Column) {
+  dock = Spot { row: 1, column }
+  homes = [Spot { row: 0, column }, Spot { row: 2, column }, dock.beside(-1), dock.beside(1)]
+  var sky = sketch([])
+  sky.put(dock, District { id: 0, kind: :dock, facing: :north, food: 4 })
+  for index, spot in homes {
+    sky.put(spot, District {
+      id: 1 + index,
+      kind: :home,
+      facing: if index == 0 { :south } else { :north },
+    })
+  }
+
+  expect trade(edit sky).map(crossing => crossing.to) == homes
 }
 
 test "a full store takes no more, and nobody takes what it has no use for" {
