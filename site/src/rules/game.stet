@@ -2,7 +2,7 @@
 import ./district { District, Facing, Good, Kind }
 import ./sky { Sky, Spot, have_same_districts, have_same_weather }
 import ./storm { Storm }
-import ./trade { Crossing, accounts_for, trade }
+import ./trade { Crossing, accounts_for, are_fair, is_settled, trade }
 import ./work { Work, work }
 
 pub const door_cost = 1
@@ -179,6 +179,7 @@ pub fn Game.end_turn(edit self) -> Report {
   claim result.before == old @sky and result.slid == result.before.slid()
   claim @storm == (old @storm).drifted() and result.blown == @storm.blow(result.slid)
   claim accounts_for(result.crossings, result.blown, result.traded)
+  claim are_fair(result.crossings, result.blown, result.traded) and is_settled(result.traded)
   claim have_same_districts(@sky, result.blown) and have_same_weather(@sky, old @sky)
 
   // Until the districts go to work, not a crate is lost or made.

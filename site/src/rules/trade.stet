@@ -148,14 +148,9 @@ spec fn unrest_in(tile: District?, good: Good) -> Int {
 // district.
 fn hand_over(edit sky: Sky, crossing: Crossing) {
   proved require is_first_in_line(sky, crossing.from, crossing.to, crossing.good)
-  claim have_same_districts(sky, old sky)
+  claim is_crossed(old sky, crossing, sky)
   claim unrest(sky) < unrest(old sky)
   claim every good: Good { sky.crates(good) == (old sky).crates(good) }
-  claim every spot: Spot {
-    every good: Good {
-      stock_at(sky, spot, good) == stock_at(old sky, spot, good) + crossing.change_at(spot, good)
-    }
-  }
 
   Crossing { from, to, good, .. } = crossing
   giver = sky.at(from) else panic("a crate can only leave a district")
@@ -203,32 +198,117 @@ spec fn is_spent(sky: Sky, from: Spot, good: Good) -> Bool {
   every to: Spot { not may_cross(sky, from, to, good) }
 }
 
-spec fn is_settled(sky: Sky) -> Bool {
+// Nothing more can cross.
+pub spec fn is_settled(sky: Sky) -> Bool {
   every from: Spot { is_spent(sky, from, :food) and is_spent(sky, from, :lenses) }
 }
 
-// Each district in turn, from the northwest, sends one crate of each good if anyone will take it.
-fn send_wave(edit sky: Sky, wave: Int) -> List<Crossing> {
-  claim accounts_for(result, old sky, sky)
-  claim every good: Good { sky.crates(good) == (old sky).crates(good) }
-  claim if result.is_empty() { is_settled(sky) } else { unrest(sky) < unrest(old sky) }
+// Districts send in reading order, and each sends food before lenses.
+spec fn place_in_wave(from: Spot, good: Good) -> Int {
+  24 * from.row + 2 * from.column + if good == :food { 0 } else { 1 }
+}
 
-  var crossings = List<Crossing>()
+// Nobody had a crate to send between the last of these crossings and `place`, going round and
+// round. The first wave begins in the northwest.
+spec fn skips_nobody(sky: Sky, earlier: [Crossing], place: Int) -> Bool {
+  previous = if earlier.last() is some(last) { place_in_wave(last.from, last.good) } else { 119 }
+  every from: Spot {
+    every good: Good {
+      other = place_in_wave(from, good)
+      is_between = if previous < place {
+        previous < other < place
+      } else {
+        previous < other or other < place
+      }
+
+      if is_between { is_spent(sky, from, good) }
+    }
+  }
+}
+
+// One crate crosses, and nothing else changes.
+spec fn is_crossed(before: Sky, crossing: Crossing, after: Sky) -> Bool {
+  have_same_districts(before, after) and every spot: Spot {
+    every good: Good {
+      stock_at(after, spot, good) == stock_at(before, spot, good) + crossing.change_at(spot, good)
+    }
+  }
+}
+
+// These crossings, one at a time, lead from `before` to `after`. As the stores stood `then`, each
+// came from the next district that had a crate to send, and went to whoever was first in line.
+pub spec fn are_fair(crossings: [Crossing], before: Sky, after: Sky) -> Bool {
+  last = crossings.last() else return after == before
+  earlier = crossings[..crossings.size - 1]
+  any then: Sky {
+    are_fair(earlier, before, then)
+      and skips_nobody(then, earlier, place_in_wave(last.from, last.good))
+      and is_first_in_line(then, last.from, last.to, last.good)
+      and is_crossed(then, last, after)
+  }
+}
+
+proof fn fair_is_accounted_for(crossings: [Crossing], before: Sky, after: Sky) {
+  require are_fair(crossings, before, after)
+  claim accounts_for(crossings, before, after)
+
+  if crossings.last() is some(last) {
+    earlier = crossings[..crossings.size - 1]
+    prove every then: Sky {
+      if are_fair(earlier, before, then) { accounts_for(earlier, before, then) }
+    } by {
+      fair_is_accounted_for(earlier, before, then)
+    }
+  }
+}
+
+// Each district in turn, from the northwest, sends one crate of each good if anyone will take it.
+// `start` is the sky before the first wave.
+fn send_wave(edit sky: Sky, edit crossings: List<Crossing>, wave: Int, start: ProofOnly<Sky>) {
+  proved require are_fair(crossings, start, sky) and skips_nobody(sky, crossings, 0)
+  claim are_fair(crossings, start, sky) and skips_nobody(sky, crossings, 0)
+  claim every good: Good { sky.crates(good) == (old sky).crates(good) }
+  claim if crossings.size == old crossings.size {
+    is_settled(sky)
+  } else {
+    unrest(sky) < unrest(old sky)
+  }
+
   for index, from in all_spots() {
-    invariant if crossings.is_empty() {
+    invariant are_fair(crossings, start, sky) and skips_nobody(sky, crossings, 2 * index)
+    invariant crossings.size >= old crossings.size
+    invariant if crossings.size == old crossings.size {
       sky == old sky and every spot: Spot {
         if spot.index() < index { is_spent(sky, spot, :food) and is_spent(sky, spot, :lenses) }
       }
+    } else {
+      unrest(sky) < unrest(old sky)
     }
 
-    send_crate(edit sky, edit crossings, from, :food, wave)
-    send_crate(edit sky, edit crossings, from, :lenses, wave)
+    send_crate(edit sky, edit crossings, from, :food, wave, start)
+    send_crate(edit sky, edit crossings, from, :lenses, wave, start)
   }
-
-  crossings
 }
 
-fn send_crate(edit sky: Sky, edit crossings: List<Crossing>, from: Spot, good: Good, wave: Int) {
+fn send_crate(
+  edit sky: Sky,
+  edit crossings: List<Crossing>,
+  from: Spot,
+  good: Good,
+  wave: Int,
+  start: ProofOnly<Sky>,
+) {
+  proved require are_fair(crossings, start, sky)
+  proved require skips_nobody(sky, crossings, place_in_wave(from, good))
+  claim are_fair(crossings, start, sky)
+  claim skips_nobody(sky, crossings, place_in_wave(from, good) + 1)
+  claim every kept: Good { sky.crates(kept) == (old sky).crates(kept) }
+  claim if is_spent(old sky, from, good) {
+    sky == old sky and crossings == old crossings
+  } else {
+    unrest(sky) < unrest(old sky) and crossings.size > old crossings.size
+  }
+
   to = neediest(sky, from, good) else return
   crossing = Crossing { from, to, good, wave }
   hand_over(edit sky, crossing)
@@ -238,18 +318,24 @@ fn send_crate(edit sky: Sky, edit crossings: List<Crossing>, from: Spot, good: G
 // Passes crates along, a wave at a time, until none can go any further.
 pub fn trade(edit sky: Sky) -> List<Crossing> {
   claim accounts_for(result, old sky, sky)
+  claim are_fair(result, old sky, sky)
   claim every good: Good { sky.crates(good) == (old sky).crates(good) }
   claim is_settled(sky)
   claim terminates
   claim never uses Sky.put except [hand_over]
 
+  spec start = sky
   var crossings = List<Crossing>(), wave = 0
   loop {
     decreases unrest(sky)
 
-    sent = send_wave(edit sky, wave)
-    if sent.is_empty() { return crossings }
-    crossings.append(sent)
+    sent_before = crossings.size
+    send_wave(edit sky, edit crossings, wave, proof_only(start))
+    if crossings.size == sent_before {
+      proof fair_is_accounted_for(crossings, start, sky)
+      return crossings
+    }
+
     wave += 1
   }
 }
