@@ -3,7 +3,7 @@ import ./district { District, Facing, Good, Kind }
 import ./sky { Sky, Spot, have_same_districts, have_same_weather }
 import ./storm { Storm }
 import ./trade { Crossing, accounts_for, are_fair, is_settled, trade }
-import ./work { Work, work }
+import ./work { Work, count_due, have_all_worked, work }
 
 pub const door_cost = 1
 
@@ -184,6 +184,13 @@ pub fn Game.end_turn(edit self) -> Report {
 
   // Until the districts go to work, not a crate is lost or made.
   claim every good: Good { result.traded.crates(good) == (old @sky).crates(good) }
+
+  // Each meal pays a coin, and each observatory that can chart a star does.
+  claim have_all_worked(result.traded, @sky)
+  claim @coins == old @coins + count_due(result.traded, :meal)
+  claim @stars == old @stars + count_due(result.traded, :star)
+  claim @turn == old @turn + 1 and @moves == old @moves + [:end_turn]
+  claim @goal == old @goal and @last_turn == old @last_turn and result.storm == @storm
 
   before = copy @sky
   slid = before.slid()

@@ -8,7 +8,12 @@ import ./sky {
 // `column` is the western one.
 pub data Storm { row: Row, column: Column, drift: Speed = 0 } where row < row_count - 1
 
-pub fn Storm.drifted(self) -> Storm { Storm { ..self, column: east_of(@column, @drift) } }
+pub fn Storm.drifted(self) -> Storm {
+  claim result.row == @row and result.drift == @drift
+  claim (result.column - @column - @drift) % column_count == 0
+
+  Storm { ..self, column: east_of(@column, @drift) }
+}
 
 pub fn Storm.covers(self, column: Column) -> Bool {
   claim result == ((column - @column).floor_mod(column_count) < 2)
