@@ -30,6 +30,8 @@ pub fn Charter.next(self) -> Charter? { Charter.all.get(Int(self) + 1) }
 type Reach = near | far
 
 fn sky_of(rows: [(Climate, Speed, Reach, Str)]) -> Sky {
+  claim result.has_own_ids(0)
+
   Sky {
     bands: List.filled_by(row_count, row => {
       (climate, speed, reach, line) = rows[row]
@@ -103,6 +105,8 @@ table storm_and_coins(charter: Charter) -> (Storm, Size) {
 }
 
 pub fn Charter.setup(self) -> Setup {
+  claim result.sky.has_own_ids(0)
+
   (storm, coins) = storm_and_coins(self)
   Setup { sky: @sky(), storm, coins, goal: @stars, last_turn: @last_turn }
 }
@@ -112,6 +116,8 @@ pub const open_sky_turns = 40
 // A planet of the seed's own, with no goal. It always has the three climates that a town needs,
 // and six speeds to share among five bands, so at least two run each way.
 pub fn open_sky(seed: Int) -> Setup {
+  claim result.sky.has_own_ids(0)
+
   var rng = random.new(seed)
   var climates: List<Climate> = [
     :sunlit,

@@ -38,7 +38,12 @@ pub type Game {
   claim @coins >= 0
   claim 0 <= @turn <= @last_turn
 
+  // Forecasts and the selection follow a district by its id.
+  claim @sky.has_own_ids(@moves.size)
+
 pub fn Game.new(setup: Setup) -> Game {
+  proved require setup.sky.has_own_ids(0)
+
   Setup { sky, storm, coins, goal, last_turn } = setup
   Game { sky, storm, coins, goal, last_turn }
 }

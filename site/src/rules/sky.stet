@@ -69,7 +69,23 @@ pub data Sky { bands: Bands }
 
 pub fn Sky.at(self, spot: Spot) -> District? { @bands[spot.row].tiles[spot.column] }
 
-pub fn Sky.find(self, id: Int) -> Spot? { all_spots().first_where(spot => @at(spot)?.id == id) }
+// No two districts share an id, and every id is less than `limit`.
+pub spec fn Sky.has_own_ids(self, limit: Int) -> Bool {
+  every spot: Spot {
+    if @at(spot) is some(district) {
+      district.id < limit and every other: Spot { other == spot or @at(other)?.id != district.id }
+    }
+  }
+}
+
+pub fn Sky.find(self, id: Int) -> Spot? {
+  claim if result is some(spot) { @at(spot)?.id == id }
+  claim if result is none {
+    every spot: Spot { @at(spot)?.id != id }
+  }
+
+  all_spots().first_where(spot => @at(spot)?.id == id)
+}
 
 pub fn Sky.put(edit self, spot: Spot, tile: District?) {
   claim have_same_weather(self, old self)
@@ -107,6 +123,32 @@ pub spec fn have_same_districts(a: Sky, b: Sky) -> Bool {
 pub fn Sky.slid(self) -> Sky {
   claim every row: Row { result.bands[row] == @bands[row].slid() }
   claim every good: Good { result.crates(good) == @crates(good) }
+  claim every limit: Int {
+    if @has_own_ids(limit) { result.has_own_ids(limit) }
+  }
 
-  Sky { bands: @bands.map(band => band.slid()) }
+  after = Sky { bands: @bands.map(band => band.slid()) }
+  proof sliding_keeps_ids(self, after)
+  after
+}
+
+// Where whatever slides onto this tile comes from.
+spec fn Sky.upwind_of(self, spot: Spot) -> Spot {
+  opaque
+
+  claim result.row == spot.row and east_of(result.column, @bands[spot.row].speed) == spot.column
+
+  spot.beside(-@bands[spot.row].speed)
+}
+
+proof fn sliding_keeps_ids(before: Sky, after: Sky) {
+  require every row: Row { after.bands[row] == before.bands[row].slid() }
+  claim every limit: Int {
+    if before.has_own_ids(limit) { after.has_own_ids(limit) }
+  }
+
+  prove every spot: Spot { after.at(spot) == before.at(before.upwind_of(spot)) }
+  prove every a: Spot {
+    every b: Spot { a == b or before.upwind_of(a) != before.upwind_of(b) }
+  }
 }

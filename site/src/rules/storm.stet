@@ -83,6 +83,9 @@ pub fn Storm.blow(self, before: Sky) -> Sky {
 
   claim every good: Good { result.crates(good) == before.crates(good) }
   claim have_same_weather(result, before)
+  claim every limit: Int {
+    if before.has_own_ids(limit) { result.has_own_ids(limit) }
+  }
 
   var after = copy before
   for column in 0..column_count {
