@@ -30,13 +30,7 @@ pub live objection: Refusal? = if @mooring is some(move) {
 }
 
 // The game as it would be after that click.
-pub live trial: Game? = if @mooring is some(move) { tried(session.game, move) } else { none }
-
-fn tried(take game: Game, move: Move) -> Game? {
-  var after = game
-  after.play(move) catch _ { return none }
-  after
-}
+pub live trial: Game? = if @mooring is some(move) { session.game.tried(move) } else { none }
 
 pub fn choose(chosen: Kind) { @kind = chosen }
 

@@ -112,6 +112,7 @@ pub fn Game.refusal(self, move: Move) -> Refusal? {
 pub fn Game.play(edit self, move: Move) {
   claim fails == ((old self).refusal(move) is not none)
   claim if fails { identical(self, old self) }
+  claim if succeeds and move == :end_turn { self == (old self).next_turn().0 }
 
   // A move changes its own tile and the purse, and nothing else.
   claim if succeeds and target_of(move) is some(spot) {
@@ -176,6 +177,22 @@ pub fn Game.play(edit self, move: Move) {
   }
 
   @moves.push(move)
+}
+
+// The game as it would be after a move, or none if that's refused.
+pub fn Game.tried(self, move: Move) -> Game? {
+  var after = copy self
+  after.play(move) catch _ { return none }
+  after
+}
+
+// What `end_turn` would leave, and what it would report. Claims use this, since they can't edit.
+pub fn Game.next_turn(self) -> (Game, Report) {
+  require @outcome() == :playing
+
+  var after = copy self
+  report = after.end_turn()
+  (after, report)
 }
 
 // The bands slide, the storm blows, goods cross, and then the districts work.
