@@ -36,6 +36,17 @@ fn halt() {
   @shows_ending = false
 }
 
+// A tab hears of another's save a moment late. A change that was meant for the game on show is
+// dropped if that's no longer the one that's saved, and the newer one is shown in its place.
+fn change_shown(change: pure fn(edit Logbook)) -> Bool {
+  shown = copy @book
+  @saved.change(it => {
+    is_current = it == shown
+    if is_current { change(edit it) }
+    is_current
+  })
+}
+
 // Makes the move, or else says why it can't be made.
 pub fn attempt(move: Move) -> Bool {
   var next = copy @game
@@ -45,7 +56,7 @@ pub fn attempt(move: Move) -> Bool {
   }
 
   halt()
-  @saved.change(it => it.write(next))
+  if not change_shown(it => it.write(next)) { return false }
   sound.play(tune.mooring)
   true
 }
@@ -54,7 +65,7 @@ pub fn end_turn() {
   if not @is_playing { return }
   var next = copy @game
   report = next.end_turn()
-  @saved.change(it => it.write(next))
+  if not change_shown(it => it.write(next)) { return halt() }
   sound.play(tune.tune_of(report))
   play_back(report)
 }
@@ -93,12 +104,12 @@ pub fn may_discard(question: Str, detail: Str, accept: Str) -> Bool {
 
 pub fn undo() {
   halt()
-  @saved.change(it => it.take_back())
+  _ = change_shown(it => it.take_back())
 }
 
 pub fn start_over() {
   halt()
-  @saved.change(it => it.start_over())
+  _ = change_shown(it => it.start_over())
 }
 
 // Each voyage keeps its own game, so nothing is lost by leaving one.
@@ -110,5 +121,5 @@ pub fn set_out(voyage: Voyage) {
 pub fn find_new_planet() {
   halt()
   seed = 1 + Random.below(9999)
-  @saved.change(it => it.find_new_planet(seed))
+  _ = change_shown(it => it.find_new_planet(seed))
 }

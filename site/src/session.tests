@@ -1,5 +1,7 @@
-import test_tabs { wait }
-import ./player { click_tile, described_sky, figures, open_game, pass_turns }
+import json
+import test_tabs { BrowserTab, wait }
+import ./player { choose_voyage, click_tile, described_sky, figures, open_game, pass_turns }
+import ./rules/sky { Spot }
 
 with test_tabs
 
@@ -71,6 +73,19 @@ test "the game goes on when nothing can be saved" {
   expect figures(tab) == ["0 / 4", "2", "2 / 30"]
 }
 
+test "a save that's stale or damaged isn't mistaken for another tab's move" {
+  tab = open_game()
+  tab.store(:local, "sliding-clouds", `{"voyage": 7`)
+  pass_turns(tab, 1)
+  tab.set_storage_full(true)
+  pass_turns(tab, 3)
+  tab.click("Undo")
+  tab.set_storage_full(false)
+  pass_turns(tab, 1)
+  tab.reload()
+  expect figures(tab)[2] == "4 / 30"
+}
+
 test "opening the help pauses a run" {
   tab = open_game()
   tab.click("Run")
@@ -92,4 +107,59 @@ test "starting over spares a move that another tab made while it was asking" {
 test "nothing panics, whatever is clicked" {
   set_time_limit(120s)
   open_game().run_random_steps(40)
+}
+
+// A browser tells a tab of another's save a moment late. This saves `newer` without telling it.
+fn save_unheard(tab: BrowserTab, newer: Logbook) {
+  tab.store(:local, "sliding-clouds", json.encode(newer), is_heard: false)
+}
+
+fn saved_book(tab: BrowserTab) -> Logbook {
+  json.decode<Logbook>(tab.stored(:local, "sliding-clouds") else "")
+}
+
+test "a tab that hasn't yet heard of another's move doesn't undo or overwrite it" {
+  tab = open_game()
+  pass_turns(tab, 1)
+  var newer = saved_book(tab)
+  for step in ["Next turn", "Undo"] {
+    newer.moves.get_or_insert(newer.voyage, []).extend([:end_turn, :end_turn])
+    save_unheard(tab, newer)
+    tab.click(step)
+    expect saved_book(tab) == newer
+    expect figures(tab)[2] == "{newer.game().turn} / 30"
+  }
+}
+
+test "a win isn't credited to a charter that another tab has just chosen" {
+  tab = open_game()
+  var newer = Logbook {}
+  newer.moves[newer.voyage] =
+    [Move.moor(Spot { row: 2, column: 8 }, :farm, :north)] + List.filled(13, Move.end_turn)
+  tab.store(:local, "sliding-clouds", json.encode(newer))
+  expect figures(tab)[2] == "13 / 30"
+  newer.voyage = :charter(:great_survey)
+  newer.moves[newer.voyage] = [:end_turn]
+  save_unheard(tab, newer)
+  pass_turns(tab, 1)
+  expect saved_book(tab) == newer
+  expect figures(tab) == ["0 / 12", "24", "1 / 45"]
+}
+
+test "nor does mooring, starting over or leaving a planet lose a move that wasn't heard of" {
+  tab = open_game()
+  choose_voyage(tab, "Open Sky")
+  var newer = saved_book(tab)
+  for attempt_number in 0..3 {
+    newer.moves.get_or_insert(:open_sky, []).push(:end_turn)
+    save_unheard(tab, newer)
+    match attempt_number {
+      0 => click_tile(tab, 0, 0)
+      1 => for step in ["Start over", "Clear my moves"] { tab.click(step) }
+      else => for step in ["New planet", "Leave it"] { tab.click(step) }
+    }
+
+    expect saved_book(tab) == newer
+    expect figures(tab) == ["0", "24", "{newer.game().turn} / 40"]
+  }
 }
