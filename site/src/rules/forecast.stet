@@ -2,8 +2,9 @@
 // just plays the turns on a copy of the game.
 import ./district { Climate, Facing, Good, Kind }
 import ./game { Game, Report }
-import ./sky { Spot, column_count }
-import ./trade { partners }
+import ./sky { Sky, Spot, column_count }
+import ./storm { keeps_everyone }
+import ./trade { Crossing, are_aligned, partners }
 
 // Every band is back where it began after this many turns.
 pub const horizon: Int = column_count
@@ -16,20 +17,107 @@ pub data Meeting { id: Int, kind: Kind, gives: List<Load>, gets: List<Load> }
 pub type Happening = meets(Meeting) | thrown(toward: Facing, into: Climate)
 pub data Event { in_turns: Int, happening: Happening }
 
+// The game once the player has passed this many turns, or none if it's over before then.
+spec fn passed(game: Game, turns: Int) -> Game? {
+  if turns <= 0 { return game }
+  earlier = passed(game, turns - 1) else return none
+  earlier.tried(:end_turn)
+}
+
+proof fn stays_over(game: Game, last: Int, turns: Int) {
+  require 0 <= last < turns and passed(game, last) is some(over) and over.outcome() != :playing
+  claim passed(game, turns) is none
+
+  if turns > last + 1 { stays_over(game, last, turns - 1) }
+}
+
 pub fn played_out(game: Game) -> Game {
   claim result.outcome() != :playing
+  claim passed(game, result.turn - game.turn) == result
+  claim terminates
 
   var future = copy game
-  while future.outcome() == :playing { _ = future.end_turn() }
+  while future.outcome() == :playing {
+    invariant future.turn >= game.turn and passed(game, future.turn - game.turn) == future
+    decreases future.last_turn - future.turn
+
+    _ = future.end_turn()
+  }
+
   future
+}
+
+// The turn that's `in_turns` away is played, and this happens to the district in it.
+spec fn comes_true(game: Game, id: Int, event: Event) -> Bool {
+  eve = passed(game, event.in_turns - 1) else return false
+  eve.outcome() == :playing and happens(eve.next_turn().1, id, event.happening)
+}
+
+spec fn happens(report: Report, id: Int, happening: Happening) -> Bool {
+  opaque
+
+  any spot: Spot {
+    report.blown.at(spot)?.id == id and happens_at(report, spot, happening)
+  }
+}
+
+// This happened to the district that the storm left on `spot`.
+spec fn happens_at(report: Report, spot: Spot, happening: Happening) -> Bool {
+  match happening {
+    :thrown(toward, into) => into == report.blown.bands[spot.row].climate and any from: Spot {
+      report.slid.at(from) == report.blown.at(spot)
+        and from.column == spot.column
+        and from.row == spot.row + if toward == :north { 1 } else { -1 }
+    }
+    :meets(meeting) => any other: Spot {
+      are_aligned(report.blown, spot, other) and is_meeting(report, spot, other, meeting)
+    }
+  }
+}
+
+spec fn is_meeting(report: Report, spot: Spot, other: Spot, meeting: Meeting) -> Bool {
+  other.row != spot.row
+    and report.blown.at(other) is some(partner)
+    and (meeting.id, meeting.kind) == (partner.id, partner.kind)
+    and meeting.gives == loads(report, spot, other)
+    and meeting.gets == loads(report, other, spot)
 }
 
 // What happens to one district, up to the horizon or the end of the game.
 pub fn events_for(game: Game, id: Int) -> List<Event> {
+  claim every event: Event {
+    result.has(event) == (1 <= event.in_turns <= 12 and comes_true(game, id, event))
+  }
+
   var future = copy game, events = List<Event>()
-  for in_turns in 1..=horizon {
-    if future.outcome() != :playing { break }
-    for happening in happenings(future.end_turn(), id) {
+  for in_turns in 1..horizon + 1 {
+    invariant passed(game, in_turns - 1) == future
+    invariant every event: Event {
+      events.has(event) == (1 <= event.in_turns < in_turns and comes_true(game, id, event))
+    }
+
+    if future.outcome() != :playing {
+      prove every turns: Int {
+        if turns >= in_turns { passed(game, turns) is none }
+      } by {
+        stays_over(game, in_turns - 1, turns)
+      }
+
+      break
+    }
+
+    spec eve = future
+    spec earlier = events
+    report = future.end_turn()
+    prove eve.next_turn().1 == report
+    found = happenings(report, id)
+    for count, happening in found {
+      invariant every event: Event {
+        events.has(event)
+          == (earlier.has(event)
+            or event.in_turns == in_turns and found[..count].has(event.happening))
+      }
+
       events.push(Event { in_turns, happening })
     }
   }
@@ -38,19 +126,68 @@ pub fn events_for(game: Game, id: Int) -> List<Event> {
 }
 
 fn happenings(report: Report, id: Int) -> List<Happening> {
-  var found = List<Happening>()
-  caught = report.slid.find(id) else return found
-  spot = report.blown.find(id) else panic("the storm loses nothing")
-  if spot != caught {
-    found.push(
-      :thrown(
-        if spot.row < caught.row { :north } else { :south },
-        report.blown.bands[spot.row].climate,
-      )
-    )
+  proved require report.slid.has_own_ids(Int.max_value())
+  proved require report.blown == report.storm.blow(report.slid)
+  claim every happening: Happening { result.has(happening) == happens(report, id, happening) }
+
+  prove every spot: Spot {
+    report.blown.at(spot) == report.slid.at(spot)
+      or report.blown.at(spot) == report.slid.at(report.storm.across(spot))
   }
 
-  for other in partners(report.blown, spot) {
+  proof keeps_everyone(report.storm, report.slid, id)
+  caught = report.slid.find(id) else return []
+  spot = report.blown.find(id) else panic("the storm loses nothing")
+  prove report.blown.has_own_ids(Int.max_value())
+  prove every happening: Happening {
+    happens(report, id, happening) == happens_at(report, spot, happening)
+  }
+
+  proof is_found_once(report.slid, caught, spot)
+  proof is_found_once(report.slid, caught, report.storm.across(spot))
+  prove report.slid.at(caught) == report.blown.at(spot)
+  prove spot.column == caught.column and (spot.row - caught.row).abs() <= 1
+  prove every other: Spot {
+    (report.slid.at(other) == report.blown.at(spot)) == (other == caught)
+  }
+
+  throws(report, caught, spot) + meetings(report, spot)
+}
+
+proof fn is_found_once(sky: Sky, spot: Spot, other: Spot) {
+  require sky.has_own_ids(Int.max_value()) and sky.at(spot) is not none
+  claim other == spot or sky.at(other)?.id != sky.at(spot)?.id
+}
+
+fn throws(report: Report, caught: Spot, spot: Spot) -> List<Happening> {
+  proved require spot.column == caught.column and (spot.row - caught.row).abs() <= 1
+  proved require every other: Spot {
+    (report.slid.at(other) == report.blown.at(spot)) == (other == caught)
+  }
+
+  claim every happening: Happening {
+    result.has(happening) == (happening is :thrown(_, _) and happens_at(report, spot, happening))
+  }
+
+  if spot == caught { return [] }
+  toward = if spot.row < caught.row { Facing.north } else { Facing.south }
+  [:thrown(toward, report.blown.bands[spot.row].climate)]
+}
+
+fn meetings(report: Report, spot: Spot) -> List<Happening> {
+  claim every happening: Happening {
+    result.has(happening) == (happening is :meets(_) and happens_at(report, spot, happening))
+  }
+
+  var found = List<Happening>()
+  others = partners(report.blown, spot)
+  for count, other in others {
+    invariant every happening: Happening {
+      found.has(happening)
+        == (happening is :meets(meeting)
+          and any met in others[..count] { is_meeting(report, spot, met, meeting) })
+    }
+
     if other.row == spot.row { continue }
     partner = report.blown.at(other) else panic("a partner is a district")
     found.push(:meets(Meeting {
@@ -64,8 +201,27 @@ fn happenings(report: Report, id: Int) -> List<Happening> {
   found
 }
 
+spec fn flow(crossing: Crossing, from: Spot, to: Spot, good: Good) -> Int {
+  if crossing.good != good or from == to { return 0 }
+  if (crossing.from, crossing.to) == (from, to) { return 1 }
+  if (crossing.from, crossing.to) == (to, from) { -1 } else { 0 }
+}
+
 // Two docks may pass a crate there and back, so this is what's left once those cancel out.
 fn loads(report: Report, from: Spot, to: Spot) -> List<Load> {
+  claim every load: Load {
+    result.has(load)
+      == (load.crates > 0
+        and load.crates == report.crossings.sum(it => flow(it, from, to, load.good)))
+  }
+
+  claim result.size <= 2 and (result.size < 2 or result[0].good != result[1].good)
+
+  prove every good: Good {
+    report.crossings.sum(it => flow(it, from, to, good))
+      == count_sent(report, from, to, good) - count_sent(report, to, from, good)
+  }
+
   Good.all
     .map(good => Load {
       good,

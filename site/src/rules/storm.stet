@@ -70,6 +70,9 @@ pub fn Storm.swaps(self, before: Sky, column: Column) -> Bool {
 
 // The tile across the storm's line from this one, or the same tile if it's in another band.
 pub fn Storm.across(self, spot: Spot) -> Spot {
+  claim result.column == spot.column
+  claim result.row == if @row <= spot.row <= @row + 1 { 2 * @row + 1 - spot.row } else { spot.row }
+
   if spot.row == @row { return Spot { ..spot, row: @row + 1 } }
   if spot.row == @row + 1 { return Spot { ..spot, row: @row } }
   spot
@@ -127,6 +130,20 @@ pub proof fn does_no_harm(storm: Storm, before: Sky, spot: Spot) {
   }
 
   if before.at(east) is not none { leaves_if_swapped(storm, before, east) }
+}
+
+// The storm neither loses a district nor brings a new one.
+pub proof fn keeps_everyone(storm: Storm, before: Sky, id: Int) {
+  claim (storm.blow(before).find(id) is none) == (before.find(id) is none)
+
+  spec after = storm.blow(before)
+  if after.find(id) is some(spot) {
+    prove before.at(spot)?.id == id or before.at(storm.across(spot))?.id == id
+  }
+
+  if before.find(id) is some(spot) {
+    prove after.at(spot)?.id == id or after.at(storm.across(spot))?.id == id
+  }
 }
 
 proof fn leaves_if_swapped(storm: Storm, before: Sky, spot: Spot) {
