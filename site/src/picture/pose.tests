@@ -1,5 +1,5 @@
 import ../rules/game { Game, Setup }
-import ../rules/sketch { sketch, stock_up }
+import ../rules/sketch { busy_game, sketch, stock_up }
 
 // In one turn the farm slides over the home and feeds it, and the storm throws the dock south.
 fn busy_turn() -> (Report, Game) {
@@ -45,4 +45,23 @@ test "then the stores change as each crate lands" {
 test "it ends as the game now stands" {
   (report, game) = busy_turn()
   expect pose_at(timeline_of(report).work) == at_rest(game.sky, game.storm, 1)
+}
+
+// A store that went below zero or over its limit would panic.
+test "a busy turn is played back with every district on show, and every crate until the work" (seed: Int) {
+  (game, report) = busy_game(seed).next_turn()
+  ends = timeline_of(report)
+  first = at_rest(report.before, report.storm, 0).pieces.map(piece => piece.district)
+  for step in 0..40 {
+    seconds = ends.work * F64(step) / 40.0
+    shown = during(report, game.sky, game.turn, seconds).pieces.map(piece => piece.district)
+    expect shown.map(it => it.id).sorted() == first.map(it => it.id).sorted()
+    if seconds >= ends.trade { continue }
+    for good in Good.all {
+      expect shown.sum(it => it.stock(good)) == first.sum(it => it.stock(good))
+    }
+  }
+
+  // Once the last crate has landed, the stores are the ones that the districts go to work with.
+  expect trading(report, 1, ends.trade - ends.storm + 0.001) == at_rest(report.traded, report.storm, 1)
 }

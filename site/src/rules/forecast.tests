@@ -1,5 +1,6 @@
 import ./game { Setup }
-import ./sketch { sketch }
+import ./sky { Row }
+import ./sketch { busy_game, sketch }
 import ./storm { Storm }
 
 // The bands run at 1, -1, 2, -3 and 3.
@@ -40,4 +41,62 @@ test "the storm's throws are foreseen, there and back" {
 
 test "nothing is foreseen after the last turn" {
   expect events_at(game_on(["f", "....H"], last_turn: 7), 0, 0).size == 1
+}
+
+// What a player who watched one district through a turn would note, in the order that it happens.
+// It's worked out from the skies before and after the turn, and from each crate's trip.
+fn watched(before: Game, after: Game, crossings: [Crossing], id: Int) -> List<Happening> {
+  was = before.sky.find(id) else panic("the district was there")
+  spot = after.sky.find(id) else panic("the district was lost")
+  var seen = List<Happening>()
+  if spot.row != was.row {
+    seen.push(
+      :thrown(if spot.row < was.row { :north } else { :south }, after.sky.bands[spot.row].climate)
+    )
+  }
+
+  for (side, step) in [(Facing.north, -1), (Facing.south, 1)] {
+    other = Spot { ..spot, row: Row.of(spot.row + step) else continue }
+    partner = after.sky.at(other) else continue
+    if after.sky.at(spot)?.has_door(side) != true or not partner.has_door(side.opposite()) {
+      continue
+    }
+
+    var meeting = Meeting { id: partner.id, kind: partner.kind, gives: [], gets: [] }
+    for good in Good.all {
+      var given = 0
+      for crossing in crossings {
+        if (crossing.from, crossing.to, crossing.good) == (spot, other, good) { given += 1 }
+        if (crossing.from, crossing.to, crossing.good) == (other, spot, good) { given -= 1 }
+      }
+
+      if given > 0 { meeting.gives.push(Load { good, crates: given }) }
+      if given < 0 { meeting.gets.push(Load { good, crates: -given }) }
+    }
+
+    seen.push(:meets(meeting))
+  }
+
+  seen
+}
+
+test "in a busy sky, a forecast lists what's then seen, once each and in order" (
+  seed: Int,
+  pick: u8,
+) {
+  start = busy_game(seed)
+  ids = start.sky.bands.flat_map(band => band.tiles.filter_map(tile => tile?.id))
+  id = ids[pick % ids.size]
+  var game = copy start, seen = List<Event>()
+  while game.outcome() == :playing {
+    before = copy game
+    game.play(:end_turn)
+    if game.turn > 12 { continue }
+    for happening in watched(before, game, before.next_turn().1.crossings, id) {
+      seen.push(Event { in_turns: game.turn, happening })
+    }
+  }
+
+  expect events_for(start, id) == seen
+  expect played_out(start) == game
 }

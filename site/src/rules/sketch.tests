@@ -1,7 +1,10 @@
 // Skies written as text, a band to a line, so that a test can show what it's about.
-import ./district { Climate, District, Good }
+import random
+import ./charters { open_sky }
+import ./district { Climate, District, Facing, Good, Kind, capacity }
+import ./game { Game }
 import ./notation { read_tiles }
-import ./sky { Band, Column, Row, Sky, Speed, Spot, row_count }
+import ./sky { Band, Column, Row, Sky, Speed, Spot, all_spots, row_count }
 
 const climates: List<Climate> = [:sunlit, :sheltered, :clear, :squally, :sunlit]
 const speeds: List<Speed> = [1, -1, 2, -3, 3]
@@ -22,6 +25,26 @@ pub fn scattered(placed: [(Spot, District)]) -> Sky {
   var drawn = sketch([])
   for id, (spot, found) in placed { drawn.put(spot, District { ..found, id }) }
   drawn
+}
+
+// A game in which about half of the tiles are taken, so that doors meet and the storm has work.
+pub fn busy_game(seed: Int) -> Game {
+  var rng = random.new(seed)
+  var setup = open_sky(seed)
+  for spot in all_spots() {
+    if rng.chance(0.5) { continue }
+    kind = Kind.all[rng.below(Kind.all.size)]
+    setup.sky.put(spot, District {
+      id: -1 - spot.index(),
+      kind,
+      facing: Facing.all[rng.below(2)],
+      food: rng.below(capacity(kind, :food) + 1),
+      lenses: rng.below(capacity(kind, :lenses) + 1),
+    })
+  }
+
+  setup.last_turn = 8 + rng.below(8)
+  Game(setup)
 }
 
 pub fn stock_up(edit drawn: Sky, row: Row, column: Column, good: Good, crates: Int) {
