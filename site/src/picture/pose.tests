@@ -48,7 +48,9 @@ test "it ends as the game now stands" {
 }
 
 // A store that went below zero or over its limit would panic.
-test "a busy turn is played back with every district on show, and every crate until the work" (seed: Int) {
+test "a busy turn is played back with every district on show, and every crate until the work" (
+  seed: Int,
+) {
   (game, report) = busy_game(seed).next_turn()
   ends = timeline_of(report)
   first = at_rest(report.before, report.storm, 0).pieces.map(piece => piece.district)
@@ -63,5 +65,6 @@ test "a busy turn is played back with every district on show, and every crate un
   }
 
   // Once the last crate has landed, the stores are the ones that the districts go to work with.
-  expect trading(report, 1, ends.trade - ends.storm + 0.001) == at_rest(report.traded, report.storm, 1)
+  expect trading(report, 1, ends.trade - ends.storm + 0.001)
+    == at_rest(report.traded, report.storm, 1)
 }
