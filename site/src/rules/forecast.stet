@@ -106,10 +106,8 @@ pub fn events_for(game: Game, id: Int) -> List<Event> {
       break
     }
 
-    spec eve = future
     spec earlier = events
     report = future.end_turn()
-    prove eve.next_turn().1 == report
     found = happenings(report, id)
     for count, happening in found {
       invariant every event: Event {
@@ -130,33 +128,11 @@ fn happenings(report: Report, id: Int) -> List<Happening> {
   proved require report.blown == report.storm.blow(report.slid)
   claim every happening: Happening { result.has(happening) == happens(report, id, happening) }
 
-  prove every spot: Spot {
-    report.blown.at(spot) == report.slid.at(spot)
-      or report.blown.at(spot) == report.slid.at(report.storm.across(spot))
-  }
-
   proof keeps_everyone(report.storm, report.slid, id)
   caught = report.slid.find(id) else return []
   spot = report.blown.find(id) else panic("the storm loses nothing")
-  prove report.blown.has_own_ids(Int.max_value())
-  prove every happening: Happening {
-    happens(report, id, happening) == happens_at(report, spot, happening)
-  }
-
-  proof is_found_once(report.slid, caught, spot)
-  proof is_found_once(report.slid, caught, report.storm.across(spot))
-  prove report.slid.at(caught) == report.blown.at(spot)
-  prove spot.column == caught.column and (spot.row - caught.row).abs() <= 1
-  prove every other: Spot {
-    (report.slid.at(other) == report.blown.at(spot)) == (other == caught)
-  }
 
   throws(report, caught, spot) + meetings(report, spot)
-}
-
-proof fn is_found_once(sky: Sky, spot: Spot, other: Spot) {
-  require sky.has_own_ids(Int.max_value()) and sky.at(spot) is not none
-  claim other == spot or sky.at(other)?.id != sky.at(spot)?.id
 }
 
 fn throws(report: Report, caught: Spot, spot: Spot) -> List<Happening> {

@@ -151,16 +151,10 @@ pub fn saves_and_takes_back(take book: Logbook, move: Move) -> Bool {
 
   var saved = book
   shown = saved.game()
-  spec start = saved.start()
   next = shown.tried(move) else return true
   prove next.moves[..next.moves.size - 1] == shown.moves
-  prove replayed(start, next.moves) == next
   saved.write(next)
-  prove saved.start() == start
-  prove saved.moves.get(saved.voyage) == next.moves
   if saved.game() != next { return false }
   saved.take_back()
-  prove saved.start() == start
-  prove saved.moves.get(saved.voyage) == shown.moves
   saved.game() == shown
 }

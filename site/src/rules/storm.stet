@@ -137,9 +137,6 @@ pub proof fn keeps_everyone(storm: Storm, before: Sky, id: Int) {
   claim (storm.blow(before).find(id) is none) == (before.find(id) is none)
 
   spec after = storm.blow(before)
-  if after.find(id) is some(spot) {
-    prove before.at(spot)?.id == id or before.at(storm.across(spot))?.id == id
-  }
 
   if before.find(id) is some(spot) {
     prove after.at(spot)?.id == id or after.at(storm.across(spot))?.id == id

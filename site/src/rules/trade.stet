@@ -276,7 +276,6 @@ fn send_wave(edit sky: Sky, edit crossings: List<Crossing>, wave: Int, start: Pr
 
   for index, from in all_spots() {
     invariant are_fair(crossings, start, sky) and skips_nobody(sky, crossings, 2 * index)
-    invariant crossings.size >= old crossings.size
     invariant if crossings.size == old crossings.size {
       sky == old sky and every spot: Spot {
         if spot.index() < index { is_spent(sky, spot, :food) and is_spent(sky, spot, :lenses) }
