@@ -92,6 +92,17 @@ test "a finger aims with one tap, and moors with another on the same tile" {
   expect figures(tab)[1] == "0" and described_sky(tab).contains("Farm in band 3, tile 5.")
 }
 
+test "or with the side panel's button, for the price that it names" {
+  tab = open_blank_tab()
+  tab.add_touch_screen()
+  tab.set_frame_rate(2)
+  tab.visit("/")
+  tab.tap("Dock, 2 coins")
+  tap_tile(tab, 2, 3)
+  tab.tap("Moor it here for 2 coins")
+  expect figures(tab)[1] == "2" and described_sky(tab).contains("Dock in band 3, tile 4.")
+}
+
 test "turning the sound off is remembered" {
   tab = open_game()
   expect tab.attribute("Sound", "aria-pressed") == "true"

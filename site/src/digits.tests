@@ -1,8 +1,7 @@
 // Reads numbers off the canvas from its pixels, and compares them with the game's.
-import json
 import test_tabs { BrowserTab, TestColor, wait }
 import ./picture/layout { Point, middle_of, place }
-import ./player { board, click_tile, open_game, pass_turns, point }
+import ./player { board, click_tile, load, open_game, pass_turns, point }
 import ./rules/district { Good }
 import ./rules/game { Move }
 import ./rules/logbook { Logbook }
@@ -78,7 +77,7 @@ fn open_still(book: Logbook) -> BrowserTab {
   tab = open_game()
   tab.resize(1600, 1000, pixel_ratio: 2.0)
   tab.set_reduced_motion(true)
-  tab.store(:local, "sliding-clouds", json.encode(book))
+  load(tab, book)
   wait(1s)
   tab
 }

@@ -1,5 +1,7 @@
 import test_tabs { css, wait }
-import ./player { click_tile, color_of_tile, figures, open_game, pass_turns, point }
+import ./player { click_tile, color_of_tile, figures, load, open_game, pass_turns, point }
+import ./rules/game { Move }
+import ./rules/logbook { Logbook }
 
 with test_tabs
 
@@ -59,4 +61,17 @@ test "a district's forecast has both what it gets and what it gives" {
     "in 2 Meets a farm, gets 2 food",
     "in 5 Meets an observatory, gives 2 lenses",
   ]
+}
+
+// A door that faces the north pole can't meet anyone.
+test "a forecast with no meetings looks no further than the end of the game" {
+  tab = open_game()
+  var book = Logbook {}
+  for (turns, span) in [(0, "12 turns"), (29, "1 turn")] {
+    book.moves[book.voyage] = List.filled(turns, Move.end_turn)
+    load(tab, book)
+    point(tab, 0, 0)
+    expect tab.texts(css(".lonely"))
+      == ["It lines up with nobody in another band in the next {span}."]
+  }
 }

@@ -1,6 +1,8 @@
 // What the page tests do as a player would.
+import json
 import test_tabs { BrowserTab, TestColor, css, open_blank_tab, wait }
 import ./picture/layout { middle_of }
+import ./rules/logbook { Logbook }
 import ./rules/sky { Spot }
 
 // Frames are slow to draw without a GPU, so the tests ask for few.
@@ -9,6 +11,11 @@ pub fn open_game() -> BrowserTab {
   tab.set_frame_rate(2)
   tab.visit("/")
   tab
+}
+
+// The page hears this as another tab's save.
+pub fn load(tab: BrowserTab, book: Logbook) {
+  tab.store(:local, "sliding-clouds", json.encode(book))
 }
 
 pub fn board() -> Text { css(".board > canvas") }

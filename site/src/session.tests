@@ -1,6 +1,6 @@
 import json
 import test_tabs { BrowserTab, wait }
-import ./player { choose_voyage, click_tile, described_sky, figures, open_game, pass_turns }
+import ./player { choose_voyage, click_tile, described_sky, figures, load, open_game, pass_turns }
 import ./rules/sky { Spot }
 
 with test_tabs
@@ -136,7 +136,7 @@ test "a win isn't credited to a charter that another tab has just chosen" {
   var newer = Logbook {}
   newer.moves[newer.voyage] =
     [Move.moor(Spot { row: 2, column: 8 }, :farm, :north)] + List.filled(13, Move.end_turn)
-  tab.store(:local, "sliding-clouds", json.encode(newer))
+  load(tab, newer)
   expect figures(tab)[2] == "13 / 30"
   newer.voyage = :charter(:great_survey)
   newer.moves[newer.voyage] = [:end_turn]

@@ -1,5 +1,9 @@
 import test_tabs { BrowserTab, css, role, wait }
-import ./player { board, choose_voyage, click_tile, described_sky, figures, open_game, pass_turns }
+import ./player {
+  board, choose_voyage, click_tile, described_sky, figures, load, open_game, pass_turns,
+}
+import ./rules/game { Move }
+import ./rules/logbook { Logbook }
 
 with test_tabs
 
@@ -82,4 +86,20 @@ test "leaving a planet that has a town on it asks first" {
   tab.click("New planet")
   tab.click("Leave it")
   expect figures(tab) == ["0", "24", "0 / 40"] and tab.texts(css(".brief hgroup p")) != ["Planet 1"]
+}
+
+test "the brief gives the turns for gold and for silver" {
+  expect open_game().texts(css(".aims .medal")) == ["by turn 14 for gold", "by 18 for silver"]
+}
+
+test "the last charter leads to the open sky, whose ending gives this score and the best" {
+  tab = open_game()
+  var book = Logbook { voyage: :charter(:great_survey), most_stars: 9 }
+  book.moves[book.voyage] = List.filled(45, Move.end_turn)
+  book.moves[:open_sky] = List.filled(39, Move.end_turn)
+  load(tab, book)
+  tab.click("On to the open sky")
+  pass_turns(tab, 1)
+  wait(2s)
+  expect tab.is_visible("You charted 0 stars") and tab.is_visible("Your best on any planet is 9.")
 }

@@ -1,6 +1,7 @@
 import ./rules/forecast { played_out }
 import ./rules/game { Setup }
 import ./rules/sketch { sketch, stock_up }
+import ./rules/work { harvest_size, lenses_per_star }
 
 // An observatory that starts with six lenses charts two stars, on the first two of five turns.
 fn outlook_with(goal: Int?) -> Text {
@@ -18,3 +19,12 @@ fn outlook_with(goal: Int?) -> Text {
 expect outlook_with(1) == "you finish on turn 1"
 expect outlook_with(3) == "time runs out at 2 stars"
 expect outlook_with(none) == "you end with 2 stars"
+
+test "the help gives the amounts and the climates that the rules use" {
+  expect purpose(:farm).contains("Grows {harvest_size} food")
+  expect purpose(:observatory).contains("Turns {lenses_per_star} lenses")
+  for kind in Kind.all {
+    expect purpose(kind)
+      .ends_with(if kind.needs is some(needed) { "a {needed.label} band." } else { "any band." })
+  }
+}

@@ -3,7 +3,7 @@ import browser
 import math { pi }
 import ../rules/district { District, Facing, Good }
 import ../rules/sky { Spot, column_count }
-import ../rules/work { Work }
+import ../rules/work { Deed, Work }
 import ./buildings { deck, draw_building }
 import ./layout { Point, band_height, middle_of, place, sag, tile_width }
 import ./pen {
@@ -91,13 +91,19 @@ fn draw_parcel(pen: Pen, parcel: Parcel) {
   draw_good(pen, parcel.crossing.good, at.x, at.y - hop, 7.5)
 }
 
-fn draw_work(pen: Pen, work: Work, progress: F64) {
-  (words, color) = match work.deed {
+fn sign_for(deed: Deed) -> (Text, Str) {
+  match deed {
     :harvest(crates) => ("+{crates} food", color_of(:food))
     :meal => ("+1 coin", gold)
     :star => ("+1 star", cream)
   }
+}
 
+expect [Deed.harvest(1), :harvest(2), :meal, :star].map(deed => sign_for(deed).0)
+  == ["+1 food", "+2 food", "+1 coin", "+1 star"]
+
+fn draw_work(pen: Pen, work: Work, progress: F64) {
+  (words, color) = sign_for(work.deed)
   middle = middle_of(work.spot)
   y = middle.y - 24.0 - 22.0 * progress.sqrt()
   pen.global_alpha = min(1.0, 4.0 * (1.0 - progress))

@@ -59,6 +59,10 @@ test "a medal's own turn still earns it" {
     == [:gold, :silver, :silver, :bronze]
 }
 
+test "every charter leaves some turns for each medal" {
+  expect Charter.all.all(charter => 0 < charter.gold < charter.silver < charter.last_turn)
+}
+
 fn has_lively_bands(sky: Sky) -> Bool {
   speeds = Set.of(sky.bands.map(band => band.speed))
   speeds.size == row_count and not speeds.has(0) and sky.bands.any(band => band.speed < 0)
