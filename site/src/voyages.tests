@@ -4,6 +4,7 @@ import ./player {
 }
 import ./rules/game { Move }
 import ./rules/logbook { Logbook }
+import ./rules/sky { Spot }
 
 with test_tabs
 
@@ -102,4 +103,35 @@ test "the last charter leads to the open sky, whose ending gives this score and 
   pass_turns(tab, 1)
   wait(2s)
   expect tab.is_visible("You charted 0 stars") and tab.is_visible("Your best on any planet is 9.")
+}
+
+// An open sky with a farm on it, and one turn to go.
+fn open_before_last_turn() -> BrowserTab {
+  tab = open_game()
+  var book = Logbook { voyage: :open_sky }
+  book.moves[:open_sky] =
+    [Move.moor(Spot { row: 0, column: 0 }, :farm, :north)] + List.filled(39, Move.end_turn)
+  load(tab, book)
+  tab
+}
+
+test "pressing Enter on past the last turn doesn't wipe the game" {
+  tab = open_before_last_turn()
+  tab.focus("Next turn")
+  for _ in 0..8 {
+    tab.press("enter")
+    wait(500ms)
+    expect figures(tab) == ["0", "20", "40 / 40"]
+  }
+}
+
+test "nor does clicking on where Next turn was" {
+  tab = open_before_last_turn()
+  tab.hover("Next turn")
+  for _ in 0..8 {
+    tab.pointer_down()
+    tab.pointer_up()
+    wait(500ms)
+    expect figures(tab) == ["0", "20", "40 / 40"]
+  }
 }
