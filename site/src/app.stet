@@ -8,10 +8,14 @@ import ./help { Help }
 import ./inspector { Inspector }
 import ./keys
 import ./panel { Figures, Outlook, TurnButtons }
+import ./rules/logbook { Logbook }
 import ./session
 import ./sound
 import ./tray { Tray }
 import ./voyages { Brief, CharterList, Ending }
+
+// Whichever button is pressed, a game's moves are cleared only once the player has agreed.
+claim before Logbook.start_over(_) { session.may_discard returned true }
 
 type Sheet = charters | help
 
