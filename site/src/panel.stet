@@ -68,14 +68,9 @@ pub view TurnButtons() {
       aria-label="Start over"
       data-tip="Start over"
       disabled={@is_untouched}
-      on.click={await ask_to_start_over()}
+      on.click={await session.start_over()}
     >
       <Icon name={icons.refresh_ccw}/>
     </button>
   </div>
-}
-
-fn ask_to_start_over() {
-  detail = "This game's moves will be lost. Your best results are kept."
-  if await session.may_discard("Start over?", detail, "Clear my moves") { session.start_over() }
 }

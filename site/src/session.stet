@@ -94,9 +94,14 @@ task run {
   end_turn()
 }
 
-// Asks before a game is thrown away. The answer is no if another tab has changed it meanwhile.
-pub fn may_discard(question: Str, detail: Str, accept: Str) -> Bool {
-  pause()
+// Asks before a game's moves are thrown away. The answer is no if another tab has changed the game
+// meanwhile.
+fn may_discard(shown: Game, question: Str, detail: Str, accept: Str) -> Bool {
+  claim if result { shown.moves.is_empty() or dialog.confirm returned true }
+
+  // Otherwise a last turn's result could open on top of the question.
+  halt()
+  if shown.moves.is_empty() { return true }
   asked_about = copy @book
   is_sure = await dialog.confirm(question, detail: detail, accept: accept, is_destructive: true)
   is_sure and @book == asked_about
@@ -108,7 +113,8 @@ pub fn undo() {
 }
 
 pub fn start_over() {
-  halt()
+  detail = "This game's moves will be lost. Your best results are kept."
+  if not await may_discard(@game, "Start over?", detail, "Clear my moves") { return }
   _ = change_shown(it => it.start_over())
 }
 
@@ -118,8 +124,12 @@ pub fn set_out(voyage: Voyage) {
   @saved.change(it => it.voyage = voyage)
 }
 
-pub fn find_new_planet() {
-  halt()
+// Returns false if the player stays on this one.
+pub fn find_new_planet() -> Bool {
+  if not await may_discard(@game, "Leave this planet?", "Its towns will be lost.", "Leave it") {
+    return false
+  }
+
   seed = 1 + Random.below(9999)
-  _ = change_shown(it => it.find_new_planet(seed))
+  change_shown(it => it.find_new_planet(seed))
 }

@@ -13,16 +13,7 @@ fn set_out(voyage: Voyage) {
 }
 
 fn find_new_planet() {
-  hand.let_go()
-  session.find_new_planet()
-}
-
-fn ask_for_new_planet() {
-  is_under_way = session.is_playing and not session.game.moves.is_empty()
-  if not is_under_way { return find_new_planet() }
-  if await session.may_discard("Leave this planet?", "Its towns will be lost.", "Leave it") {
-    find_new_planet()
-  }
+  if await session.find_new_planet() { hand.let_go() }
 }
 
 pub view Brief() {
@@ -51,7 +42,7 @@ pub view Brief() {
         </p>
         <p class="aims">
           <span>"Your best is {wording.stars(session.book.most_stars)}"</span>
-          <button class="small" on.click={await ask_for_new_planet()}>"New planet"</button>
+          <button class="small" on.click={await find_new_planet()}>"New planet"</button>
         </p>
       }
     }
@@ -125,7 +116,7 @@ pub view Ending() {
     }
     <footer>
       <button class="ghost" on.click={session.dismiss_ending()}>"Look around"</button>
-      <button autofocus={@game.outcome() != :won} on.click={session.start_over()}>
+      <button autofocus={@game.outcome() != :won} on.click={await session.start_over()}>
         "Play again"
       </button>
       <Onward is_first={@game.outcome() == :won}/>
@@ -144,7 +135,7 @@ view Victory(charter: Charter, medal: Medal) {
 
 // The way on from a game that's over.
 pub view Onward(is_first: Bool = false) {
-  <button class="primary" autofocus={is_first} on.click={go_on()}>
+  <button class="primary" autofocus={is_first} on.click={await go_on()}>
     match session.book.voyage {
       :charter(charter) => if charter.next() is none {
         "On to the open sky"
@@ -157,6 +148,6 @@ pub view Onward(is_first: Bool = false) {
 }
 
 fn go_on() {
-  :charter(charter) = session.book.voyage else return find_new_planet()
+  :charter(charter) = session.book.voyage else return await find_new_planet()
   set_out(if charter.next() is some(next) { :charter(next) } else { :open_sky })
 }

@@ -59,6 +59,7 @@ test "a charter can run out, and be played again" {
   wait(2s)
   expect tab.is_visible("You charted 0 of 4 stars in 30 turns.")
   tab.click("Play again")
+  tab.click("Clear my moves")
   expect figures(tab) == ["0 / 4", "4", "0 / 30"]
 }
 
@@ -134,4 +135,29 @@ test "nor does clicking on where Next turn was" {
     wait(500ms)
     expect figures(tab) == ["0", "20", "40 / 40"]
   }
+}
+
+test "a finished planet is left once the player agrees, and an untouched one at once" {
+  tab = open_before_last_turn()
+  pass_turns(tab, 1)
+  wait(2s)
+  tab.click("Another planet")
+  tab.press("escape")
+  expect figures(tab)[2] == "40 / 40"
+  tab.click("Another planet")
+  tab.click("Leave it")
+  expect figures(tab) == ["0", "24", "0 / 40"]
+  second = tab.texts(css(".brief hgroup p"))
+  tab.click("New planet")
+  expect tab.texts(css(".brief hgroup p")) != second
+}
+
+test "the result doesn't open on top of a question" {
+  tab = open_before_last_turn()
+  pass_turns(tab, 1)
+  tab.click("Start over")
+  wait(3s)
+  expect not tab.is_visible(role(:dialog, "Result"))
+  tab.click("Clear my moves")
+  expect figures(tab) == ["0", "24", "0 / 40"]
 }
