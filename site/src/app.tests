@@ -49,6 +49,16 @@ test "a click moors a district, and a second click doesn't pay twice" {
   expect described_sky(tab).contains("Dock in band 3, tile 4.")
 }
 
+// The observatory slides from tile 5 to tile 7, and has hardly begun to.
+test "a click on a district that's still sliding picks it, and moors nothing" {
+  tab = open_game()
+  pass_turns(tab, 1)
+  wait(100ms)
+  click_tile(tab, 0, 4)
+  expect figures(tab)[1] == "4"
+  expect tab.is_visible("In band 1, tile 7, door south")
+}
+
 test "a move that's refused says why, and costs nothing" {
   tab = open_game()
   click_tile(tab, 4, 0)
