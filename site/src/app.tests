@@ -50,13 +50,17 @@ test "a click moors a district, and a second click doesn't pay twice" {
 }
 
 // The observatory slides from tile 5 to tile 7, and has hardly begun to.
-test "a click on a district that's still sliding picks it, and moors nothing" {
+test "a click on a district that's still sliding picks it, and only one on open cloud moors" {
   tab = open_game()
   pass_turns(tab, 1)
   wait(100ms)
   click_tile(tab, 0, 4)
   expect figures(tab)[1] == "4"
   expect tab.is_visible("In band 1, tile 7, door south")
+
+  // Open cloud beside it can still be built on.
+  click_tile(tab, 0, 3)
+  expect described_sky(tab).contains("Farm in band 1, tile 4.")
 }
 
 test "a move that's refused says why, and costs nothing" {

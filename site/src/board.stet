@@ -2,21 +2,25 @@
 import browser
 import icons { Icon }
 import ./hand
-import ./picture/layout { Point, spot_at }
+import ./picture/layout { Point, is_on_tile, spot_at }
 import ./rules/sky { Band, Spot }
-import ./scene { animate }
+import ./scene { animate, current_pose }
 import ./session
 import ./wording
 
-fn spot_under(event: PointerEvent) -> Spot? {
-  spot_at(Point {
-    x: event.x * layout.width / event.width,
-    y: event.y * layout.height / event.height,
-  })
+fn point_under(event: PointerEvent) -> Point {
+  Point { x: event.x * layout.width / event.width, y: event.y * layout.height / event.height }
 }
 
 fn click(event: PointerEvent) {
-  spot = spot_under(event) else return hand.let_go()
+  point = point_under(event)
+  spot = spot_at(point) else return hand.let_go()
+
+  // While a turn is played back, a district may be drawn over a tile that it has already left.
+  pose = current_pose()
+  drawn = pose.pieces.last_where(it => is_on_tile(point, it.row, it.column))?.district.id
+  if drawn is some(id) and id != session.game.sky.at(spot)?.id { return hand.pick(id) }
+
   if event.touch { hand.tap(spot) } else { hand.press(spot) }
 }
 
@@ -35,7 +39,7 @@ pub view Board() {
       aria-roledescription="game board"
       aria-label={wording.sky(session.game.sky)}
       on.mount={await animate(element)}
-      on.pointermove={if not event.touch { hand.aim(spot_under(event)) }}
+      on.pointermove={if not event.touch { hand.aim(spot_at(point_under(event))) }}
       on.pointerleave={if not event.touch { hand.aim(none) }}
       on.keydown.enter={press_at_cursor()}
       on.keydown.space.prevent={press_at_cursor()}

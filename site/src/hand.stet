@@ -58,6 +58,12 @@ pub fn press(spot: Spot) {
   @selected = session.game.sky.at(spot)?.id
 }
 
+// Selects a district wherever it is, and has the side panel follow it.
+pub fn pick(id: Int) {
+  @cursor = none
+  @selected = id
+}
+
 // A finger can't hover, so its first tap on an empty tile only aims.
 pub fn tap(spot: Spot) {
   if session.game.sky.at(spot) is none and @cursor != spot { return aim(spot) }

@@ -34,7 +34,7 @@ fn sharpness_for(canvas: HTMLCanvasElement) -> F64 {
 
 fn wants_stillness() -> Bool { Window.matches_media("(prefers-reduced-motion: reduce)") }
 
-fn current_pose() -> Pose {
+pub fn current_pose() -> Pose {
   game = session.game
   rest = at_rest(game.sky, game.storm, game.turn)
   playback = session.playback else return rest

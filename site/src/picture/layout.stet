@@ -29,6 +29,14 @@ pub fn place(row: F64, column: F64) -> Point {
 
 pub fn middle_of(spot: Spot) -> Point { place(F64(spot.row), F64(spot.column)) }
 
+// Whether a point is on the tile whose middle is at `place(row, column)`. The tile may be partway
+// round the edge.
+pub fn is_on_tile(point: Point, row: F64, column: F64) -> Bool {
+  across = (point.x - margin - column * tile_width).floor_mod(bands_width)
+  down = point.y - sag(point.x) - bands_top - row * band_height
+  across < tile_width and 0.0 <= down < band_height
+}
+
 pub fn spot_at(point: Point) -> Spot? {
   column = try ((point.x - margin) / tile_width).floor().to_int()
   row = try ((point.y - sag(point.x) - bands_top) / band_height).floor().to_int()
@@ -37,6 +45,12 @@ pub fn spot_at(point: Point) -> Spot? {
 
 test "the middle of each tile is in that tile" (spot: Spot) {
   expect spot_at(middle_of(spot)) == spot
+}
+
+test "a tile that's at rest has just the points that are in it" (spot: Spot, other: Spot) {
+  middle = middle_of(spot)
+  point = Point { x: middle.x + each(-39.0, 39.0), y: middle.y + each(-42.0, 42.0) }
+  expect is_on_tile(point, F64(other.row), F64(other.column)) == (other == spot)
 }
 
 test "the night sky and the margins have no tiles" {
