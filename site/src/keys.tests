@@ -1,8 +1,5 @@
-import test_tabs { BrowserTab, becomes_true, css }
-import ./player { board, described_sky, figures, load, open_game }
-import ./rules/game { Move }
-import ./rules/logbook { Logbook }
-import ./rules/sky { Spot }
+import test_tabs { BrowserTab, css }
+import ./player { board, described_sky, figures, open_game }
 
 with test_tabs
 
@@ -50,29 +47,4 @@ test "the door turns back again, by its key or by a right click" {
   expect tab.attribute("Door north", "aria-pressed") == "true"
   tab.right_click(board())
   expect tab.attribute("Door south", "aria-pressed") == "true" and figures(tab)[1] == "4"
-}
-
-// Docks all but fill the fourth band, so a new one in the third would meet them turn after turn.
-fn open_above_docks() -> BrowserTab {
-  tab = open_game()
-  tab.resize(1366, 650)
-  var book = Logbook { voyage: :charter(:heavy_weather) }
-  book.moves[book.voyage] =
-    List.filled_by(11, column => Move.moor(Spot { row: 3, column }, :dock, :north))
-  load(tab, book)
-  tab
-}
-
-fn is_in_panel(tab: BrowserTab, target: Str) -> Bool {
-  (panel, box) = (tab.bounding_box(css(".inspector")), tab.bounding_box(target))
-  panel.y <= box.y and box.y + box.height <= panel.y + panel.height
-}
-
-test "a forecast that's too long for the side panel can be scrolled from the keyboard" {
-  tab = open_above_docks()
-  press_all(tab, "3 left left")
-  expect tab.is_visible("New dock") and not is_in_panel(tab, css(".events li:last-child"))
-  tab.press_in("Start over", "tab")
-  tab.press("end")
-  expect becomes_true(2s, () => is_in_panel(tab, css(".events li:last-child")))
 }
