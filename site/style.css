@@ -139,7 +139,8 @@ aside :is(h2, h3, p, ol, dl) { margin: 0; text-wrap: wrap }
 .turn-buttons .primary { flex: 1 }
 .turn-buttons .run { width: 5.4rem; padding-inline: 0 }
 
-.inspector { flex: 1; overflow-y: auto; outline: none }
+.inspector { flex: 1; overflow-y: auto }
+.inspector:focus-visible { outline: 2px solid var(--gold); outline-offset: -2px }
 .inspector header { display: flex; align-items: center; gap: 0.75rem }
 .inspector hgroup p { color: var(--dim); font-size: 0.82rem }
 .caution { color: var(--rose) }

@@ -2,6 +2,7 @@
 import browser
 import icons { Icon }
 import ./hand
+import ./inspector { scroll_card }
 import ./picture/layout { Point, is_on_tile, spot_at }
 import ./rules/sky { Band, Spot }
 import ./scene { animate, current_pose }
@@ -24,6 +25,11 @@ fn click(event: PointerEvent) {
   if event.touch { hand.tap(spot) } else { hand.press(spot) }
 }
 
+// The mouse can't go to the side panel without losing its aim, so its wheel works from here.
+fn turn_wheel(event: PointerEvent) {
+  if not event.ctrl and scroll_card(event.dy) { event.prevent_default() }
+}
+
 fn press_at_cursor() {
   if hand.cursor is some(spot) { hand.press(spot) }
 }
@@ -44,6 +50,7 @@ pub view Board() {
       on.keydown.enter={press_at_cursor()}
       on.keydown.space.prevent={press_at_cursor()}
       on.click={click(event)}
+      on.wheel={turn_wheel(event)}
       on.contextmenu.prevent={hand.turn_door()}
     ></canvas>
     <ol class="bands" aria-label="Bands, from north to south">

@@ -1,4 +1,5 @@
 // The side panel's card about the district or the tile that the player is pointing at.
+import browser
 import ./hand
 import ./outlook
 import ./rules/forecast
@@ -9,8 +10,16 @@ import ./session
 import ./tray { Portrait }
 import ./wording
 
+// Returns false if the card has no more to show in that direction.
+pub fn scroll_card(pixels: F64) -> Bool {
+  card = document.element("section.inspector")
+  was = card.scroll_top
+  card.scroll_by(top: pixels, behavior: :instant)
+  card.scroll_top != was
+}
+
 pub view Inspector() {
-  <section class="inspector" aria-label="Inspector" aria-live="polite" tabindex="-1">
+  <section class="inspector" aria-label="Inspector" aria-live="polite" tabindex="0">
     if hand.subject is some(spot) {
       if session.game.sky.at(spot) is some(district) {
         <Summary title={district.kind.label} district={district} spot={spot}/>
