@@ -1,5 +1,5 @@
 import json
-import test_tabs { BrowserTab, wait }
+import test_tabs { BrowserTab, css, wait }
 import ./player { choose_voyage, click_tile, described_sky, figures, load, open_game, pass_turns }
 import ./rules/sky { Spot }
 
@@ -63,6 +63,19 @@ test "a save that can't be read gives a new game" {
   tab.store(:local, "sliding-clouds", `{"voyage": 7`)
   tab.reload()
   expect figures(tab) == ["0 / 4", "4", "0 / 30"]
+}
+
+test "the player is told of a save that can't be read, and playing on doesn't erase it" {
+  tab = open_game()
+  expect tab.count(css(".unreadable")) == 0
+  damaged = `{"best_turns": [["ferry", 16]], "voyage": {"charter": "no_such_charter"}}`
+  tab.store(:local, "sliding-clouds", damaged)
+  tab.reload()
+  expect tab.texts(css(".unreadable"))
+    == ["Your saved games and medals couldn't be read, so this is a fresh start."]
+  pass_turns(tab, 1)
+  expect tab.count(css(".unreadable")) == 0
+  expect tab.stored(:local, "sliding-clouds.unread") == damaged
 }
 
 test "the game goes on when nothing can be saved" {
