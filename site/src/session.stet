@@ -14,6 +14,7 @@ pub data Playback { report: Report, began: MonotonicTime }
 live saved = storage.slot("sliding-clouds", Logbook {}, on.outside_change: halt())
 
 pub live book: Logbook = @saved.value
+pub live is_save_unreadable: Bool = @saved.is_unreadable
 pub live game: Game = @book.game()
 pub live is_playing = @game.outcome() == :playing
 

@@ -18,6 +18,11 @@ fn find_new_planet() {
 
 pub view Brief() {
   <section class="brief" aria-label="Your task">
+    if session.is_save_unreadable {
+      <p class="caution unreadable" role="alert">
+        "Your saved games and medals couldn't be read, so this is a fresh start."
+      </p>
+    }
     match session.book.voyage {
       :charter(charter) => {
         <hgroup>
