@@ -3,7 +3,7 @@ import ./district { District, Facing, Good, Kind }
 import ./sky { Sky, Spot, have_same_districts, have_same_weather }
 import ./storm { Storm }
 import ./trade { Crossing, accounts_for, are_fair, is_settled, trade }
-import ./work { Work, count_due, have_all_worked, work }
+import ./work { Work, count_due, have_all_worked, lists_work_due, work }
 
 pub const door_cost = 1
 
@@ -43,6 +43,9 @@ pub type Game {
 
 pub fn Game.new(setup: Setup) -> Game {
   proved require setup.sky.has_own_ids(0)
+  claim result.sky == setup.sky and result.storm == setup.storm and result.coins == setup.coins
+  claim result.goal == setup.goal and result.last_turn == setup.last_turn
+  claim result.turn == 0 and result.stars == 0 and result.moves.is_empty()
 
   Setup { sky, storm, coins, goal, last_turn } = setup
   Game { sky, storm, coins, goal, last_turn }
@@ -209,6 +212,7 @@ pub fn Game.end_turn(edit self) -> Report {
 
   // Each meal pays a coin, and each observatory that can chart a star does.
   claim have_all_worked(result.traded, @sky)
+  claim lists_work_due(result.work, result.traded)
   claim @coins == old @coins + count_due(result.traded, :meal)
   claim @stars == old @stars + count_due(result.traded, :star)
   claim @turn == old @turn + 1 and @moves == old @moves + [:end_turn]

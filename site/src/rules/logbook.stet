@@ -44,6 +44,10 @@ pub fn Logbook.game(self) -> Game {
   claim replayed(@start(), result.moves) == result
   claim if replayed(@start(), saved) is some(whole) { result == whole }
 
+  // No saved move is left out, unless it's refused or comes after one that is.
+  claim result.moves.size <= saved.size and result.moves == saved[..result.moves.size]
+  claim if saved.get(result.moves.size) is some(next) { result.refusal(next) is not none }
+
   var game = @start()
   for count, move in @moves.get(@voyage) else [] {
     invariant replayed(@start(), saved[..count]) == game

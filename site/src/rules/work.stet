@@ -65,10 +65,18 @@ pub spec fn count_due(sky: Sky, deed: Deed) -> Int {
   all_spots().count(spot => deed_due(sky, spot) == deed)
 }
 
+// Every deed that's due is listed, just once, and no other is.
+pub spec fn lists_work_due(listed: [Work], sky: Sky) -> Bool {
+  (every it: Work { listed.has(it) == (deed_due(sky, it.spot) == it.deed) })
+    and every later in 1..listed.size {
+      listed[later - 1].spot.index() < listed[later].spot.index()
+    }
+}
+
 pub fn work(edit sky: Sky) -> List<Work> {
   claim have_same_districts(sky, old sky) and have_same_weather(sky, old sky)
   claim have_all_worked(old sky, sky)
-  claim every it in result { deed_due(old sky, it.spot) == it.deed }
+  claim lists_work_due(result, old sky)
   claim result.count(it => it.deed == :meal) == count_due(old sky, :meal)
   claim result.count(it => it.deed == :star) == count_due(old sky, :star)
 
@@ -80,6 +88,10 @@ pub fn work(edit sky: Sky) -> List<Work> {
       } else {
         sky.at(other) == (old sky).at(other)
       }
+    }
+
+    invariant every it: Work {
+      done.has(it) == (it.spot.index() < index and deed_due(old sky, it.spot) == it.deed)
     }
 
     district = sky.at(spot) else continue
