@@ -32,6 +32,7 @@ proof fn stays_over(game: Game, last: Int, turns: Int) {
 }
 
 pub fn played_out(game: Game) -> Game {
+  claim never panics
   claim result.outcome() != :playing
   claim passed(game, result.turn - game.turn) == result
   claim terminates
@@ -85,6 +86,7 @@ spec fn is_meeting(report: Report, spot: Spot, other: Spot, meeting: Meeting) ->
 
 // What happens to one district, up to the horizon or the end of the game.
 pub fn events_for(game: Game, id: Int) -> List<Event> {
+  claim never panics
   claim every event: Event {
     result.has(event) == (1 <= event.in_turns <= 12 and comes_true(game, id, event))
   }

@@ -38,6 +38,9 @@ pub type Game {
   claim @coins >= 0
   claim 0 <= @turn <= @last_turn
 
+  // A move earns at most a coin or a star for each tile, so neither count can overflow.
+  claim @coins <= (1 << 56) + 60 * @moves.size and 0 <= @stars <= 60 * @turn
+
   // Forecasts and the selection follow a district by its id.
   claim @sky.has_own_ids(@moves.size)
 
@@ -113,6 +116,7 @@ pub fn Game.refusal(self, move: Move) -> Refusal? {
 }
 
 pub fn Game.play(edit self, move: Move) {
+  claim never panics
   claim fails == ((old self).refusal(move) is not none)
   claim if fails { identical(self, old self) }
   claim if succeeds and move == :end_turn { self == (old self).next_turn().0 }
@@ -201,6 +205,7 @@ pub fn Game.next_turn(self) -> (Game, Report) {
 // The bands slide, the storm blows, goods cross, and then the districts work.
 pub fn Game.end_turn(edit self) -> Report {
   require @outcome() == :playing
+  claim never panics
   claim result.before == old @sky and result.slid == result.before.slid()
   claim @storm == (old @storm).drifted() and result.blown == @storm.blow(result.slid)
   claim accounts_for(result.crossings, result.blown, result.traded)

@@ -40,6 +40,7 @@ proof fn replays_in_part(start: Game, moves: [Move], count: Int) {
 
 // A game is rebuilt from its moves, so a damaged save can't break a rule. It just stops early.
 pub fn Logbook.game(self) -> Game {
+  claim never panics
   spec saved = @moves.get(@voyage) else []
   claim replayed(@start(), result.moves) == result
   claim if replayed(@start(), saved) is some(whole) { result == whole }
