@@ -31,11 +31,11 @@ pub view Help(on.close) {
       </li>
       <li>
         <strong>"Goods cross. "</strong>
-        "They go between neighbors on a raft, and between bands wherever two doors have stopped face to face. Each crate goes to whoever has least of that good. Districts of one kind share with each other."
+        "They go between neighbors on a raft, and between bands wherever two doors have stopped face to face. They go from their maker, through any docks, to their user, and never back. Each crate goes to whoever has least of that good. Districts of one kind share with each other."
       </li>
       <li>
         <strong>"The districts work. "</strong>
-        "One that's in the wrong climate is idle, but still passes goods on."
+        "One that's in the wrong climate is idle, but its goods cross as usual."
       </li>
     </ol>
     <p>
