@@ -144,3 +144,16 @@ test "the storm's tag gives the turns until it throws" {
   wait(1s)
   expect tag_shown(tab, 0.5, 7.5) == "10"
 }
+
+// By turn 7 the storm lies across the edge, and a dock that will be met in 8 turns is under it.
+test "the storm's tag can be read when there's a meeting's tag beside it" {
+  set_time_limit(120s)
+  var book = Logbook { voyage: :charter(:great_survey) }
+  book.moves[book.voyage] = List.filled(7, Move.end_turn)
+    + List.filled_by(3, step => Move.moor(Spot { row: 1, column: 9 + step }, :dock, :north))
+  tab = open_still(book)
+  tab.click("Dock, 2 coins")
+  point(tab, 1, 5)
+  wait(1s)
+  expect tag_shown(tab, 0.4, 11.0) == "8" and tag_shown(tab, 0.5, 11.5) == "6"
+}
