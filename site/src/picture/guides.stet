@@ -4,6 +4,7 @@ import ../rules/district { Kind }
 import ../rules/forecast { Event }
 import ../rules/game { Game }
 import ../rules/sky { Sky, Spot, all_spots, column_count }
+import ../rules/storm { Storm }
 import ./layout { Point, band_height, middle_of, place, tile_width }
 import ./pen { Pen, aqua, cream, disc, ink, line, rod, slab, write }
 
@@ -50,8 +51,7 @@ pub fn draw_threads(pen: Pen, game: Game, from: Spot, events: [Event]) {
   for coming in events {
     end = match coming.happening {
       :meets(meeting) => door_toward(game.sky.find(meeting.id) else continue, from)
-      :thrown(_, _) =>
-        place(F64(game.storm.row) + 0.5, min(F64(game.storm.column) + 0.5, F64(column_count - 1)))
+      :thrown(_, _) => eye_of(game.storm)
     }
 
     if not ends.any(((earlier, _)) => earlier == end) { ends.push((end, coming)) }
@@ -72,6 +72,10 @@ pub fn draw_threads(pen: Pen, game: Game, from: Spot, events: [Event]) {
   }
 }
 
+fn eye_of(storm: Storm) -> Point {
+  place(F64(storm.row) + 0.5, min(F64(storm.column) + 0.5, F64(column_count - 1)))
+}
+
 fn door_toward(spot: Spot, other: Spot) -> Point {
   place(F64(spot.row) + (if other.row > spot.row { 0.6 } else { -0.6 }), F64(spot.column))
 }
@@ -82,4 +86,18 @@ fn draw_thread(pen: Pen, middle: Point, end: Point) {
   line(pen, ink, 5.5, [start, end])
   line(pen, cream, 3.0, [start, end])
   pen.set_line_dash(List<F64>())
+}
+
+// A tag is 44 wide and 22 tall, and only its rim may be covered.
+test "wherever the storm and the districts are, no tag covers another's words" (
+  storm: Storm,
+  from: Spot,
+) {
+  tags = [eye_of(storm)] + all_spots().map(spot => door_toward(spot, from))
+  for index, tag in tags {
+    expect 22.0 <= tag.x <= layout.width - 22.0
+    expect tags[..index].all(
+      other => (tag.x - other.x).abs() > 39.0 or (tag.y - other.y).abs() > 19.0
+    )
+  }
 }
