@@ -72,9 +72,7 @@ pub fn draw_threads(pen: Pen, game: Game, from: Spot, events: [Event]) {
   }
 }
 
-fn eye_of(storm: Storm) -> Point {
-  place(F64(storm.row) + 0.5, min(F64(storm.column) + 0.5, F64(column_count - 1)))
-}
+fn eye_of(storm: Storm) -> Point { place(F64(storm.row) + 0.5, F64(storm.column) + 0.5) }
 
 fn door_toward(spot: Spot, other: Spot) -> Point {
   place(F64(spot.row) + (if other.row > spot.row { 0.6 } else { -0.6 }), F64(spot.column))
