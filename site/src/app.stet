@@ -51,7 +51,8 @@ view Page() {
       <div class="stage"><Board/><Tray/></div>
       <aside>
         <Brief/>
-        <section class="progress" aria-label="Progress"><Figures/><Outlook/><TurnButtons/></section>
+        // The outlook's length varies, so it goes last, where it can't move the buttons.
+        <section class="progress" aria-label="Progress"><Figures/><TurnButtons/><Outlook/></section>
         <Inspector/>
       </aside>
     </main>

@@ -2,12 +2,15 @@
 import ./hand
 import ./rules/forecast { Event, events_for, played_out }
 import ./rules/game { Game }
+import ./rules/shortfall { Shortfall, shortfall }
 import ./session
 
 pub live planned: Game = hand.trial else session.game
 
 // How the game ends if nothing more is done.
 pub live ending: Game = played_out(@planned)
+
+pub live why_no_stars: Shortfall? = shortfall(@planned, @ending)
 
 // What's coming to the district that's in the side panel.
 pub live events: List<Event> = subject_events()

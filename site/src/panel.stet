@@ -24,10 +24,11 @@ pub view Figures() {
 
 pub view Outlook() {
   live lead = if hand.trial is none { "As things stand" } else { "With this {hand.kind.name}" }
+  live why = outlook.why_no_stars.map(reason => ": {wording.shortfall(reason)}") else ""
 
   <p class="outlook" class.hopeful={outlook.ending.outcome() == :won}>
     if session.is_playing {
-      "{@lead}, {wording.outlook(outlook.ending)}."
+      "{@lead}, {wording.outlook(outlook.ending)}{@why}."
     } else if session.game.outcome() == :won {
       "The charter is complete."
     } else {

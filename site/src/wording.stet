@@ -3,6 +3,7 @@ import ./rules/charters { Charter }
 import ./rules/district { District, Good, Kind, capacity }
 import ./rules/forecast { Happening, Load }
 import ./rules/game { Game, Refusal }
+import ./rules/shortfall { Shortfall }
 import ./rules/sky { Sky, Spot, all_spots }
 import ./rules/storm { Storm }
 
@@ -87,4 +88,11 @@ pub fn outlook(ending: Game) -> Text {
   if ending.outcome() == :won { return "you finish on turn {ending.turn}" }
   if ending.goal is none { return "you end with {stars(ending.stars)}" }
   if ending.stars == 0 { "no stars get charted" } else { "time runs out at {stars(ending.stars)}" }
+}
+
+pub table shortfall(reason: Shortfall) -> Str {
+  :no_food        => "no food is grown"
+  :no_meal        => "no home gets to eat"
+  :no_delivery    => "no lens reaches an observatory"
+  :too_few_lenses => "no observatory gathers three lenses in a clear band"
 }
