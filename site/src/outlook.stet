@@ -1,14 +1,17 @@
 // The forecasts that the page shows, which count the district that the player is about to moor.
 import ./hand
-import ./rules/forecast { Event, events_for, played_out }
+import ./rules/forecast { Event, events_for }
+import ./rules/future { Future }
 import ./rules/game { Game }
 import ./rules/shortfall { Shortfall, shortfall }
 import ./session
 
 pub live planned: Game = hand.trial else session.game
 
+pub live future = Future(@planned)
+
 // How the game ends if nothing more is done.
-pub live ending: Game = played_out(@planned)
+pub live ending: Game = @future.ending()
 
 pub live why_no_stars: Shortfall? = shortfall(@planned, @ending)
 

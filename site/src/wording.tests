@@ -1,4 +1,4 @@
-import ./rules/forecast { played_out }
+import ./rules/future { Future }
 import ./rules/game { Setup }
 import ./rules/sketch { sketch, stock_up }
 import ./rules/work { harvest_size, lenses_per_star }
@@ -7,13 +7,15 @@ import ./rules/work { harvest_size, lenses_per_star }
 fn outlook_with(goal: Int?) -> Text {
   var town = sketch(["", "", "O"])
   stock_up(edit town, 2, 0, :lenses, 6)
-  outlook(played_out(Game(Setup {
-    sky: town,
-    storm: Storm { row: 0, column: 0 },
-    coins: 0,
-    goal,
-    last_turn: 5,
-  })))
+  outlook(
+    Future(Game(Setup {
+      sky: town,
+      storm: Storm { row: 0, column: 0 },
+      coins: 0,
+      goal,
+      last_turn: 5,
+    })).ending()
+  )
 }
 
 expect outlook_with(1) == "you finish on turn 1"

@@ -18,7 +18,7 @@ pub type Happening = meets(Meeting) | thrown(toward: Facing, into: Climate)
 pub data Event { in_turns: Int, happening: Happening }
 
 // The game once the player has passed this many turns, or none if it's over before then.
-spec fn passed(game: Game, turns: Int) -> Game? {
+pub spec fn passed(game: Game, turns: Int) -> Game? {
   if turns <= 0 { return game }
   earlier = passed(game, turns - 1) else return none
   earlier.tried(:end_turn)
@@ -29,23 +29,6 @@ proof fn stays_over(game: Game, last: Int, turns: Int) {
   claim passed(game, turns) is none
 
   if turns > last + 1 { stays_over(game, last, turns - 1) }
-}
-
-pub fn played_out(game: Game) -> Game {
-  claim never panics
-  claim result.outcome() != :playing
-  claim passed(game, result.turn - game.turn) == result
-  claim terminates
-
-  var future = copy game
-  while future.outcome() == :playing {
-    invariant future.turn >= game.turn and passed(game, future.turn - game.turn) == future
-    decreases future.last_turn - future.turn
-
-    _ = future.end_turn()
-  }
-
-  future
 }
 
 // The turn that's `in_turns` away is played, and this happens to the district in it.

@@ -1,3 +1,4 @@
+import ./future { Future }
 import ./game { Setup }
 import ./sky { Row }
 import ./sketch { busy_game, sketch }
@@ -98,5 +99,5 @@ test "in a busy sky, a forecast lists what's then seen, once each and in order" 
   }
 
   expect events_for(start, id) == seen
-  expect played_out(start) == game
+  expect Future(start).ending() == game
 }
