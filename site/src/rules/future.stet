@@ -1,6 +1,8 @@
 // A game's turns from today to its end, if the player only passes.
+import ./district { Facing }
 import ./forecast { passed }
 import ./game { Game }
+import ./sky { Spot, column_count }
 
 // The first day is today, and the last is the one on which the game ends.
 pub type Future { days: List<Game> }
@@ -71,4 +73,33 @@ pub fn Future.star_turns(self) -> List<Int> {
   }
 
   turns
+}
+
+// Today's tile that its band would carry to `spot`, by the turn that's shown for `turn`.
+pub fn Future.berth(self, turn: Int, spot: Spot) -> Spot {
+  require @today().turn <= turn <= @today().last_turn
+
+  turns = (@on(turn).turn - @today().turn) % column_count
+  tiles = turns * @today().sky.bands[spot.row].speed
+  Spot { ..spot, column: (spot.column - tiles).floor_mod(column_count) }
+}
+
+pub data Throw { turn: Int, toward: Facing }
+
+// Each time that the storm throws this district, up to the turn that's shown for `turn`.
+pub fn Future.throws(self, id: Int, turn: Int) -> List<Throw> {
+  require @today().turn <= turn <= @today().last_turn
+
+  var found = List<Throw>()
+  for index in 1..@on(turn).turn - @today().turn + 1 {
+    from = @days[index - 1].sky.find(id) else continue
+    to = @days[index].sky.find(id) else continue
+    if to.row == from.row { continue }
+    found.push(Throw {
+      turn: @days[index].turn,
+      toward: if to.row < from.row { :north } else { :south },
+    })
+  }
+
+  found
 }

@@ -1,6 +1,6 @@
 import ./charters { Charter }
 import ./sketch { busy_game }
-import ./sky { Spot }
+import ./district { Kind }
 
 fn first_harvest_with_farm() -> Game {
   var game = Game(Charter.first_harvest.setup())
@@ -31,4 +31,51 @@ test "in a busy sky, each turn that's foreseen is the one that's then played" (s
   }
 
   expect future.ending() == game and future.star_turns() == starry
+}
+
+// The sunlit band runs east by one.
+test "a tile is traced back from the turn that's shown, round the edge if it has to be" {
+  pointed = Spot { row: 2, column: 1 }
+  future = Future(Game(Charter.first_harvest.setup()))
+  expect [0, 1, 5, 12, 20].map(turn => future.berth(turn, pointed).column) == [1, 0, 8, 1, 5]
+  expect Future(first_harvest_with_farm()).berth(20, pointed).column == 11
+}
+
+// The farm gains one tile a turn on the storm in the southern band, and loses two in the northern.
+test "a district that's thrown there and back has every throw, however far off they are" {
+  var game = Game(Charter.far_fields.setup())
+  game.play(:moor(Spot { row: 3, column: 4 }, :farm, :north))
+  future = Future(game)
+  expect future.throws(0, 0).is_empty()
+  expect future.throws(0, 1) == [Throw { turn: 1, toward: :south }]
+  expect future.throws(0, 20).map(it => (it.turn, it.toward))
+    == [(1, Facing.south), (2, :north), (8, :south), (19, :north)]
+}
+
+test "in a busy sky, what's moored for a later turn is on its tile then, or is said to be thrown" (
+  seed: Int,
+  pointed: Spot,
+  kind: Kind,
+  wait: u8,
+) {
+  var game = busy_game(seed)
+  game.play(:end_turn)
+  turn = 1 + Int(wait) % game.last_turn
+  id = game.moves.size
+  game = game.tried(:moor(Future(game).berth(turn, pointed), kind, :north)) else return
+  foretold = Future(game).throws(id, turn)
+  var seen = List<Throw>()
+  while game.turn < turn {
+    report = game.end_turn()
+    caught = report.slid.find(id) else panic("no district is lost")
+    if report.blown.at(caught) is none {
+      seen.push(Throw {
+        turn: game.turn,
+        toward: if caught.row == game.storm.row { :south } else { :north },
+      })
+    }
+  }
+
+  expect foretold == seen
+  expect game.sky.at(pointed)?.id == id or not seen.is_empty()
 }
