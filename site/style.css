@@ -14,6 +14,7 @@
   --gold: #ffd166;
   --aqua: #6ff0dc;
   --rose: #ffb4a2;
+  --violet: #c9b2ff;
   background: var(--night);
 }
 
@@ -82,6 +83,16 @@ aside :is(h2, h3, p, ol, dl) { margin: 0; text-wrap: wrap }
 .bands svg { width: max(12px, 2cqi); height: max(12px, 2cqi) }
 .bands .far :is(.climate, .speed) { color: var(--dim) }
 .bands .reach { margin-inline: 1cqi auto; translate: 0 -3.4cqi; padding: 0 0.7cqi; border-radius: 1em; background: rgb(12 10 30 / 0.6); color: var(--dim) }
+
+/* A later turn has a dashed frame, and a banner in the night sky, clear of every tile. */
+
+.board.ahead::after { content: ""; position: absolute; inset: 0; border: 3px dashed var(--violet); border-radius: 14px; pointer-events: none }
+.banner { position: absolute; inset: 0 auto auto 0; display: flex; align-items: center; gap: 1rem; font-size: 0.85rem; line-height: 1.25 }
+.ahead .banner { padding: 0.5rem 0.8rem; border-end-end-radius: 14px; background: var(--violet); color: var(--night) }
+.banner p { margin: 0 }
+.banner button { flex: none; border-color: transparent; background: var(--night); color: var(--cream) }
+.banner button:hover { background: var(--line) }
+.banner button:focus-visible { outline: 2px solid var(--night); outline-offset: 2px }
 
 /* The tray. */
 
@@ -197,6 +208,7 @@ dialog h2 { font-size: 1.5rem }
   .doors button { height: 2.25rem }
   .bands .climate span, .bands .heading { display: none }
   .bands .reach { font-size: 8px }
+  .ahead .banner { gap: 0.5rem; padding: 0.15rem 0.4rem 0.15rem 0.6rem; font-size: 0.7rem; line-height: 1.15 }
 }
 
 /* In a narrow window, everything is in one column, with the task above the picture. */

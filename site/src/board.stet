@@ -3,6 +3,7 @@ import browser
 import icons { Icon }
 import ./hand
 import ./inspector { scroll_card }
+import ./outlook
 import ./picture/layout { Point, is_on_tile, spot_at }
 import ./rules/sky { Band, Spot }
 import ./scene { animate, current_pose }
@@ -34,8 +35,14 @@ fn press_at_cursor() {
   if hand.cursor is some(spot) { hand.press(spot) }
 }
 
+// The button goes once it's pressed, so the focus needs somewhere to go.
+fn come_back() {
+  session.come_back()
+  Window.focus("board")
+}
+
 pub view Board() {
-  <div class="board">
+  <div class="board" class.ahead={session.is_looking_ahead}>
     <canvas
       id="board"
       tabindex="0"
@@ -43,7 +50,9 @@ pub view Board() {
       height="700"
       role="button"
       aria-roledescription="game board"
-      aria-label={wording.sky(session.game.sky)}
+      aria-label={
+        if session.is_looking_ahead { wording.later_sky(outlook.shown) } else { wording.sky(session.game.sky) }
+      }
       on.mount={await animate(element)}
       on.pointermove={if not event.touch { hand.aim(spot_at(point_under(event))) }}
       on.pointerleave={if not event.touch { hand.aim(none) }}
@@ -56,6 +65,23 @@ pub view Board() {
     <ol class="bands" aria-label="Bands, from north to south">
       for row, band in session.game.sky.bands key row { <BandLabel row={row} band={band}/> }
     </ol>
+    <Banner/>
+  </div>
+}
+
+// The status is there even while it's empty, so that a screen reader hears it fill.
+view Banner() {
+  <div class="banner">
+    <div role="status">
+      if session.chosen_turn is some(chosen) {
+        <p><strong>"Looking ahead to turn {outlook.shown.turn}"</strong></p>
+        <p>{wording.tally(outlook.shown)}</p>
+        if wording.close(outlook.shown, chosen) is some(words) { <p class="close">{words}</p> }
+      }
+    </div>
+    if session.is_looking_ahead {
+      <button class="small" on.click={come_back()}>"Back to now"</button>
+    }
   </div>
 }
 

@@ -12,6 +12,7 @@ pub type Order =
   | next_turn
   | run
   | undo
+  | look(turns: Int)
 
 pub const commands: List<Command<Order>> = [
   Command { id: Order.choose(:farm), label: "Farm", keys: "1" },
@@ -22,11 +23,13 @@ pub const commands: List<Command<Order>> = [
   Command { id: Order.next_turn, label: "Next turn", keys: "n" },
   Command { id: Order.run, label: "Run or pause", keys: "p" },
   Command { id: Order.undo, label: "Undo", keys: "z" },
+  Command { id: Order.look(-1), label: "Look earlier", keys: "[" },
+  Command { id: Order.look(1), label: "Look later", keys: "]" },
   Command { id: Order.step(-1, 0), label: "Aim north", keys: "up" },
   Command { id: Order.step(1, 0), label: "Aim south", keys: "down" },
   Command { id: Order.step(0, -1), label: "Aim west", keys: "left" },
   Command { id: Order.step(0, 1), label: "Aim east", keys: "right" },
-  Command { id: Order.let_go, label: "Stop aiming", keys: "escape" },
+  Command { id: Order.let_go, label: "Let go, or back to now", keys: "escape" },
 ]
 
 var listener = shortcuts.Listener()
@@ -43,9 +46,10 @@ pub fn hear(key: KeyEvent) {
       Window.focus("board")
     }
     :turn_door => hand.turn_door()
-    :let_go => hand.let_go()
+    :let_go => if hand.subject is none { session.come_back() } else { hand.let_go() }
     :next_turn => session.end_turn()
     :run => session.toggle_running()
     :undo => session.undo()
+    :look(turns) => session.look_at(session.turn_in_view + turns)
   }
 }

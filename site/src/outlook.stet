@@ -8,7 +8,10 @@ import ./session
 
 pub live planned: Game = hand.trial else session.game
 
-pub live future = Future(@planned)
+pub live future: Future = if hand.trial is some(trial) { Future(trial) } else { session.future }
+
+// The game on the turn that's in view.
+pub live shown: Game = @future.on(session.turn_in_view)
 
 // How the game ends if nothing more is done.
 pub live ending: Game = @future.ending()

@@ -8,17 +8,18 @@ import ./wording
 
 pub view Figures() {
   live game = session.game
+  live when = if session.is_looking_ahead { " now" } else { "" }
 
   <dl class="figures">
     <div>
-      <dt>"Stars"</dt>
+      <dt>"Stars{@when}"</dt>
       <dd>
         "{min(@game.stars, @game.goal else @game.stars)}"
         if @game.goal is some(goal) { <small>" / {goal}"</small> }
       </dd>
     </div>
-    <div><dt>"Coins"</dt><dd>"{@game.coins}"</dd></div>
-    <div><dt>"Turn"</dt><dd>"{@game.turn}"<small>" / {@game.last_turn}"</small></dd></div>
+    <div><dt>"Coins{@when}"</dt><dd>"{@game.coins}"</dd></div>
+    <div><dt>"Turn{@when}"</dt><dd>"{@game.turn}"<small>" / {@game.last_turn}"</small></dd></div>
   </dl>
 }
 

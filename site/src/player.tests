@@ -2,6 +2,7 @@
 import json
 import test_tabs { BrowserTab, TestColor, css, open_blank_tab, wait }
 import ./picture/layout { middle_of }
+import ./rules/charters { Charter }
 import ./rules/logbook { Logbook }
 import ./rules/sky { Spot }
 
@@ -73,4 +74,18 @@ pub fn described_sky(tab: BrowserTab) -> Text { tab.name_of(board()) }
 pub fn choose_voyage(tab: BrowserTab, title: Str) {
   tab.click("Charters")
   tab.click(css(".charters strong", text: title))
+}
+
+pub fn look_later(tab: BrowserTab, turns: Int) {
+  for _ in 0..turns { tab.press("]") }
+}
+
+// What's said of the later turn that's in view, which is nothing if today is.
+pub fn banner(tab: BrowserTab) -> List<Text> { tab.texts(css(".banner [role=status] p")) }
+
+// A fresh charter, but for a farm on this tile with its door north.
+pub fn with_farm(charter: Charter, row: Int, column: Int) -> Logbook {
+  var book = Logbook { voyage: :charter(charter) }
+  book.moves[book.voyage] = [:moor(Spot { row, column }, :farm, :north)]
+  book
 }

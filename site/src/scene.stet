@@ -35,7 +35,7 @@ fn sharpness_for(canvas: HTMLCanvasElement) -> F64 {
 fn wants_stillness() -> Bool { Window.matches_media("(prefers-reduced-motion: reduce)") }
 
 pub fn current_pose() -> Pose {
-  game = session.game
+  game = if session.is_looking_ahead { outlook.shown } else { session.game }
   rest = at_rest(game.sky, game.storm, game.turn)
   playback = session.playback else return rest
   if wants_stillness() { return rest }
@@ -49,12 +49,12 @@ pub fn current_pose() -> Pose {
 
 // This turn's stars don't shine until the playback has carried them up.
 fn stars_in_place() -> Int {
-  session.game.stars - (session.playback?.report.work.count(work => work.deed == :star) else 0)
+  outlook.shown.stars - (session.playback?.report.work.count(work => work.deed == :star) else 0)
 }
 
 fn draw(pen: Pen, edit clouds: Clouds, seconds: F64) {
   pose = current_pose()
-  figure = figure_of(session.book.voyage, session.game.stars)
+  figure = figure_of(session.book.voyage, outlook.shown.stars)
   draw_night(pen, seconds)
   clouds.draw_planet(pen, session.game.sky, pose.turns)
   clouds.draw_storm(pen, session.game.storm.row, pose.storm_column, seconds)
@@ -65,7 +65,11 @@ fn draw(pen: Pen, edit clouds: Clouds, seconds: F64) {
   draw_rising_stars(pen, figure, stars_in_place(), pose)
   spot = hand.subject else return
   draw_hand(pen, pose, spot, seconds)
-  if session.playback is none { draw_threads(pen, outlook.planned, spot, outlook.events) }
+  
+  // The threads' tags count from today, so they'd mislead on a later turn's sky.
+  if session.playback is none and not session.is_looking_ahead {
+    draw_threads(pen, outlook.planned, spot, outlook.events)
+  }
 }
 
 fn draw_hand(pen: Pen, pose: Pose, spot: Spot, seconds: F64) {

@@ -1,8 +1,9 @@
-// The game that's being played, and the turn that's being played back.
+// The game that's being played, the turn that's being played back, and the turn that's in view.
 import storage
 import widgets/dialog
 import widgets/toasts
 import ./picture/pose { timeline_of }
+import ./rules/future { Future }
 import ./rules/game { Game, Move, Report }
 import ./rules/logbook { Logbook, Voyage }
 import ./sound
@@ -11,7 +12,7 @@ import ./wording
 
 pub data Playback { report: Report, began: MonotonicTime }
 
-live saved = storage.slot("sliding-clouds", Logbook {}, on.outside_change: halt())
+live saved = storage.slot("sliding-clouds", Logbook {}, on.outside_change: start_afresh())
 
 pub live book: Logbook = @saved.value
 pub live is_save_unreadable: Bool = @saved.is_unreadable
@@ -27,6 +28,25 @@ pub var is_running = false
 // The result is shown once the last turn has been played back, until the player moves on.
 pub var shows_ending = false
 
+// The later turn that the player is looking at, or none if today is in view.
+pub var chosen_turn: Int? = none
+
+pub live is_looking_ahead = @chosen_turn is not none
+pub live turn_in_view: Int = @chosen_turn else @game.turn
+
+// These leave out any district that's being aimed, since they decide where it's aimed.
+pub live future = Future(@game)
+pub live in_view: Game = @future.on(@turn_in_view)
+
+// A turn that's off either end of the timeline is taken as that end.
+pub fn look_at(turn: Int) {
+  if not @is_playing or turn <= @game.turn { return come_back() }
+  halt()
+  @chosen_turn = min(turn, @game.last_turn)
+}
+
+pub fn come_back() { @chosen_turn = none }
+
 pub fn dismiss_ending() { @shows_ending = false }
 
 fn halt() {
@@ -35,6 +55,12 @@ fn halt() {
   @playback = none
   @is_running = false
   @shows_ending = false
+}
+
+// For when another game takes the place of the one on show.
+fn start_afresh() {
+  halt()
+  come_back()
 }
 
 // A tab hears of another's save a moment late. A change that was meant for the game on show is
@@ -64,6 +90,7 @@ pub fn attempt(move: Move) -> Bool {
 
 pub fn end_turn() {
   if not @is_playing { return }
+  come_back()
   var next = copy @game
   report = next.end_turn()
   if not change_shown(it => it.write(next)) { return halt() }
@@ -84,7 +111,10 @@ action play_back(report: Report) {
 
 fn seconds(count: F64) -> Duration { Duration.from_ms((1000.0 * count).to_int_clamped()) }
 
-pub fn toggle_running() { @is_running = @is_playing and not @is_running }
+pub fn toggle_running() {
+  come_back()
+  @is_running = @is_playing and not @is_running
+}
 
 pub fn pause() { @is_running = false }
 
@@ -116,12 +146,13 @@ pub fn undo() {
 pub fn start_over() {
   detail = "This game's moves will be lost. Your best results are kept."
   if not await may_discard(@game, "Start over?", detail, "Clear my moves") { return }
+  come_back()
   _ = change_shown(it => it.start_over())
 }
 
 // Each voyage keeps its own game, so nothing is lost by leaving one.
 pub fn set_out(voyage: Voyage) {
-  halt()
+  start_afresh()
   @saved.change(it => it.voyage = voyage)
 }
 
@@ -131,6 +162,7 @@ pub fn find_new_planet() -> Bool {
     return false
   }
 
+  come_back()
   seed = 1 + Random.below(9999)
   change_shown(it => it.find_new_planet(seed))
 }

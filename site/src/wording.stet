@@ -4,7 +4,7 @@ import ./rules/district { District, Good, Kind, capacity }
 import ./rules/forecast { Happening, Load }
 import ./rules/game { Game, Refusal }
 import ./rules/shortfall { Shortfall }
-import ./rules/sky { Sky, Spot, all_spots }
+import ./rules/sky { Sky, Spot, all_spots, east_of }
 import ./rules/storm { Storm }
 
 pub table brief(charter: Charter) -> Str {
@@ -58,6 +58,37 @@ pub fn stores(district: District) -> List<Text> {
 pub fn sky(shown: Sky) -> Text {
   districts = all_spots().filter_map(spot => "{(try shown.at(spot)).kind.label} in {place(spot)}.")
   if districts.is_empty() { "An empty sky." } else { districts.join(" ") }
+}
+
+// The same for a later turn, with what would be in store and where the storm would be.
+pub fn later_sky(shown: Game) -> Text {
+  districts = all_spots().filter_map(spot => {
+    district = try shown.sky.at(spot)
+    stock = Good.all.map(good => Load { good, crates: district.stock(good) }).filter(it => it.crates > 0)
+    "{district.kind.label} in {place(spot)}{loads(", with ", stock)}."
+  })
+
+  (["Looking ahead to turn {shown.turn}."] + districts + [storm_place(shown.storm)]).join(" ")
+}
+
+fn storm_place(storm: Storm) -> Text {
+  tiles = "{storm.column + 1} and {east_of(storm.column, 1) + 1}"
+  "The storm covers tiles {tiles} of bands {storm.row + 1} and {storm.row + 2}."
+}
+
+pub fn tally(shown: Game) -> Text {
+  charted = if shown.goal is some(goal) { "{min(shown.stars, goal)} of {stars(goal)}" } else { stars(shown.stars) }
+  "{charted}, {shown.coins.with_noun("coin", "coins")}"
+}
+
+// How the game would be over by the `chosen` turn, if it would.
+pub fn close(shown: Game, chosen: Int) -> Text? {
+  match shown.outcome() {
+    :playing => none
+    :won if shown.turn < chosen => "Won, so turn {chosen} never comes"
+    :won => "Won on this turn"
+    :out_of_time => "Time runs out on this turn"
+  }
 }
 
 pub fn happening(coming: Happening) -> Text {
