@@ -154,6 +154,7 @@ aside :is(h2, h3, p, ol, dl) { margin: 0; text-wrap: wrap }
 .inspector:focus-visible { outline: 2px solid var(--gold); outline-offset: -2px }
 .inspector header { display: flex; align-items: center; gap: 0.75rem }
 .inspector hgroup p { color: var(--dim); font-size: 0.82rem }
+.today { color: var(--violet) }
 .caution { color: var(--rose) }
 .events { display: grid; gap: 0.3rem; padding: 0; list-style: none; font-size: 0.85rem }
 .events li { display: flex; align-items: baseline; gap: 0.5rem }

@@ -21,9 +21,21 @@ fn click(event: PointerEvent) {
   // While a turn is played back, a district may be drawn over a tile that it has already left.
   pose = current_pose()
   drawn = pose.pieces.last_where(it => is_on_tile(point, it.row, it.column))?.district.id
+  if session.is_looking_ahead { return click_ahead(event, spot, drawn) }
   if drawn is some(id) and id != session.game.sky.at(spot)?.id { return hand.pick(id) }
 
   if event.touch { hand.tap(spot) } else { hand.press(spot) }
+}
+
+// A new district can change where the others are drawn, and even which turn is shown.
+fn click_ahead(event: PointerEvent, spot: Spot, drawn: Int?) {
+  if hand.cursor != spot {
+    if drawn is some(id) and session.game.sky.find(id) is not none { return hand.pick(id) }
+    if event.touch { return hand.aim(spot) }
+  }
+
+  // So the second half of a double click could pay for another, on a different tile.
+  if event.touch { hand.tap(spot) } else if event.click_count < 2 { hand.press(spot) }
 }
 
 // The mouse can't go to the side panel without losing its aim, so its wheel works from here.
@@ -51,7 +63,11 @@ pub view Board() {
       role="button"
       aria-roledescription="game board"
       aria-label={
-        if session.is_looking_ahead { wording.later_sky(outlook.shown) } else { wording.sky(session.game.sky) }
+        if session.is_looking_ahead {
+          wording.later_sky(outlook.shown)
+        } else {
+          wording.sky(session.game.sky)
+        }
       }
       on.mount={await animate(element)}
       on.pointermove={if not event.touch { hand.aim(spot_at(point_under(event))) }}

@@ -1,7 +1,7 @@
 // What the player is about to moor, and what they're pointing at.
 import ./rules/district { Facing, Kind }
 import ./rules/game { Game, Move, Refusal }
-import ./rules/sky { Spot, column_count, row_count }
+import ./rules/sky { Spot, all_spots, column_count, row_count }
 import ./session
 
 pub var kind = Kind.farm
@@ -12,16 +12,28 @@ pub var facing = Facing.north
 pub var cursor: Spot? = none
 pub var selected: Int? = none
 
-// The tile that the side panel describes.
+// The tile in view that the side panel describes.
 pub live subject: Spot? = @cursor else selected_spot()
 
-fn selected_spot() -> Spot? { session.game.sky.find(try @selected) }
+fn selected_spot() -> Spot? { session.in_view.sky.find(try @selected) }
 
-// The move that a click would make, if the cursor is on an empty tile.
-live mooring: Move? = match @cursor {
-  some(spot) if session.game.sky.at(spot) is none => :moor(spot, @kind, @facing)
-  else => none
+// Today's tile that's being aimed at, if the cursor is on one that's empty in the view.
+pub live berth: Spot? = if @cursor is some(spot) { berth_for(spot) } else { none }
+
+fn berth_for(spot: Spot) -> Spot? {
+  if session.in_view.sky.at(spot) is not none { return none }
+  session.future.berth(session.turn_in_view, spot)
 }
+
+// The tiles in view whose tile today is empty and in reach.
+pub live open_tiles: List<Spot> = all_spots().filter(
+  spot => berth_for(spot) is some(today)
+    and session.game.sky.at(today) is none
+    and session.game.sky.bands[today.row].is_in_reach
+)
+
+// The move that a click would make.
+live mooring: Move? = if @berth is some(spot) { :moor(spot, @kind, @facing) } else { none }
 
 pub live objection: Refusal? = if @mooring is some(move) {
   session.game.refusal(move)
@@ -31,6 +43,17 @@ pub live objection: Refusal? = if @mooring is some(move) {
 
 // The game as it would be after that click.
 pub live trial: Game? = if @mooring is some(move) { session.game.tried(move) } else { none }
+
+// The district that the side panel describes, which may be the one that's being aimed.
+pub live subject_id: Int? = find_subject_id()
+
+fn find_subject_id() -> Int? {
+  if @berth is some(spot) {
+    @trial?.sky.at(spot)?.id
+  } else {
+    session.in_view.sky.at(try @subject)?.id
+  }
+}
 
 pub fn choose(chosen: Kind) { @kind = chosen }
 
@@ -49,13 +72,18 @@ pub fn let_go() {
   @selected = none
 }
 
-// Moors a district on an empty tile, and selects whatever is then on it.
+// Selects the district that's on a tile in the view, or else moors one today that will get there.
 pub fn press(spot: Spot) {
-  if session.game.sky.at(spot) is none and not session.attempt(:moor(spot, @kind, @facing)) {
+  today = berth_for(spot) else {
+    @selected = session.in_view.sky.at(spot)?.id
     return
   }
 
-  @selected = session.game.sky.at(spot)?.id
+  if not session.attempt(:moor(today, @kind, @facing)) { return }
+  @selected = session.game.sky.at(today)?.id
+
+  // The storm or a win may have put it somewhere else in the view, and the side panel follows it.
+  if @selected is not none and selected_spot() != spot { @cursor = none }
 }
 
 // Selects a district wherever it is, and has the side panel follow it.
@@ -66,9 +94,9 @@ pub fn pick(id: Int) {
 
 // A finger can't hover, so its first tap on an empty tile only aims.
 pub fn tap(spot: Spot) {
-  if session.game.sky.at(spot) is none and @cursor != spot { return aim(spot) }
+  if session.in_view.sky.at(spot) is none and @cursor != spot { return aim(spot) }
   press(spot)
-  if session.game.sky.at(spot) is not none { @cursor = none }
+  if session.in_view.sky.at(spot) is not none { @cursor = none }
 }
 
 // This turns the door of the district that's about to be moored, which is free.

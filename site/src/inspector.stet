@@ -20,19 +20,14 @@ pub fn scroll_card(pixels: F64) -> Bool {
 
 pub view Inspector() {
   <section class="inspector" aria-label="Inspector" aria-live="polite" tabindex="0">
-    if hand.subject is some(spot) {
-      if session.game.sky.at(spot) is some(district) {
-        <Summary title={district.kind.label} district={district} spot={spot}/>
-        <p class="stores">"In store: {wording.stores(district).join(", ")}"</p>
-        if session.is_playing {
-          if session.game.sky.bands[spot.row].is_in_reach {
-            <Changes district={district} spot={spot}/>
-          }
-          <Events/>
-        }
-      } else {
-        <Plan spot={spot}/>
+    if hand.subject_id is some(id) {
+      <Card id={id}/>
+    } else if (hand.cursor, hand.berth, hand.objection) is (some(spot), some(berth), some(reason)) {
+      <hgroup><h3>"Open cloud"</h3><p>"In {wording.place(spot)}"</p></hgroup>
+      if session.is_looking_ahead {
+        <p class="today">"Today's tile is {wording.place(berth)}."</p>
       }
+      <p class="caution">{session.explain(:moor(berth, hand.kind, hand.facing), reason)}</p>
     } else {
       <header>
         <Portrait kind={hand.kind}/>
@@ -44,6 +39,37 @@ pub view Inspector() {
       <p class="muted">{wording.drift(session.game.storm)}</p>
     }
   </section>
+}
+
+// A district as it is in the view, and what can be done about it today.
+view Card(id: Int) {
+  spot = outlook.shown.sky.find(id) else return
+  district = outlook.shown.sky.at(spot) else return
+  today = outlook.planned.sky.find(id) else return
+  is_new = hand.trial is not none
+
+  <Summary
+    title={if is_new { "New {district.kind.name}" } else { district.kind.label }}
+    district={district}
+    spot={spot}
+  />
+  if session.is_looking_ahead {
+    <p class="today">"Today's tile is {wording.place(today)}."</p>
+    if is_new { <Detours id={id}/> }
+    <p class="stores">
+      "In store on turn {outlook.shown.turn}: {wording.stores(district).join(", ")}"
+    </p>
+  } else if not is_new {
+    <p class="stores">"In store: {wording.stores(district).join(", ")}"</p>
+  }
+  if is_new {
+    <button class="small moor" on.click={if hand.cursor is some(aimed) { hand.tap(aimed) }}>
+      "Moor it here for {district.kind.cost} coins"
+    </button>
+  } else if session.is_playing and session.game.sky.bands[today.row].is_in_reach {
+    <Changes district={district} spot={today}/>
+  }
+  if session.is_playing { <Events/> }
 }
 
 view Summary(title: Str, district: District, spot: Spot) {
@@ -58,16 +84,18 @@ view Summary(title: Str, district: District, spot: Spot) {
   }
 }
 
-view Plan(spot: Spot) {
-  if hand.trial?.sky.at(spot) is some(district) {
-    <Summary title="New {district.kind.name}" district={district} spot={spot}/>
-    <button class="small moor" on.click={hand.tap(spot)}>
-      "Moor it here for {district.kind.cost} coins"
-    </button>
-    <Events/>
-  } else if hand.objection is some(reason) {
-    <hgroup><h3>"Open cloud"</h3><p>"In {wording.place(spot)}"</p></hgroup>
-    <p class="caution">{wording.refusal(reason)}</p>
+// Why the district that's being aimed may not be shown on the tile that's pointed at.
+view Detours(id: Int) {
+  live throws = outlook.future.throws(id, session.turn_in_view)
+  live aimed_turn = session.in_view.turn
+
+  if not @throws.is_empty() { <p class="caution">{wording.throws(@throws)}</p> }
+  if outlook.shown.turn < @aimed_turn {
+    <p class="caution">
+      "With it you win on turn {outlook.shown.turn}, before turn {@aimed_turn}."
+    </p>
+  } else if outlook.shown.turn > @aimed_turn {
+    <p class="caution">"It's aimed at turn {@aimed_turn}, but with it you no longer win then."</p>
   }
 }
 

@@ -18,11 +18,9 @@ pub live ending: Game = @future.ending()
 
 pub live why_no_stars: Shortfall? = shortfall(@planned, @ending)
 
-// What's coming to the district that's in the side panel.
-pub live events: List<Event> = subject_events()
-
-fn subject_events() -> List<Event> {
-  spot = hand.subject else return []
-  district = @planned.sky.at(spot) else return []
-  events_for(@planned, district.id)
+// What's coming to the district that's in the side panel, counted from today.
+pub live events: List<Event> = if hand.subject_id is some(id) {
+  events_for(@planned, id)
+} else {
+  []
 }

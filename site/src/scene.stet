@@ -6,9 +6,9 @@ import ./picture/constellations { draw_figure, draw_rising_stars, figure_of }
 import ./picture/guides { draw_frame, draw_moorings, draw_threads }
 import ./picture/layout
 import ./picture/night { draw_night }
-import ./picture/pen { Pen, cream }
+import ./picture/pen { Pen, cream, violet }
 import ./picture/planet { Clouds, draw_dusk }
-import ./picture/pose { Pose, at_rest, during }
+import ./picture/pose { Piece, Pose, at_rest, during }
 import ./picture/town { draw_piece, draw_town }
 import ./rules/sky { Spot }
 import ./session
@@ -60,12 +60,12 @@ fn draw(pen: Pen, edit clouds: Clouds, seconds: F64) {
   clouds.draw_storm(pen, session.game.storm.row, pose.storm_column, seconds)
   draw_dusk(pen)
   draw_figure(pen, figure, stars_in_place(), seconds)
-  draw_moorings(pen, session.game.sky, hand.kind)
-  draw_town(pen, pose, seconds)
+  draw_moorings(pen, session.game.sky, hand.open_tiles, hand.kind)
+  draw_town(pen, Pose { ..pose, pieces: pose.pieces.filter(it => not is_aimed(it)) }, seconds)
   draw_rising_stars(pen, figure, stars_in_place(), pose)
   spot = hand.subject else return
   draw_hand(pen, pose, spot, seconds)
-  
+
   // The threads' tags count from today, so they'd mislead on a later turn's sky.
   if session.playback is none and not session.is_looking_ahead {
     draw_threads(pen, outlook.planned, spot, outlook.events)
@@ -85,12 +85,15 @@ fn draw_hand(pen: Pen, pose: Pose, spot: Spot, seconds: F64) {
     F64(spot.column),
     if hand.objection is none { cream } else { "#ff9d8a" },
   )
-  if hand.trial is some(trial) {
-    planned = at_rest(trial.sky, trial.storm, trial.turn)
-    for piece in planned.pieces {
-      if piece.spot == spot { draw_piece(pen, piece, seconds, opacity: 0.8) }
-    }
-  }
+  if hand.trial is none { return }
+  shown = at_rest(outlook.shown.sky, outlook.shown.storm, outlook.shown.turn)
+  piece = shown.pieces.first_where(it => is_aimed(it)) else return
+  draw_piece(pen, piece, seconds, opacity: 0.8)
+  if piece.spot != spot { draw_frame(pen, piece.row, piece.column, violet) }
+}
+
+fn is_aimed(piece: Piece) -> Bool {
+  hand.trial is not none and piece.district.id == hand.subject_id
 }
 
 pub fn animate(canvas: HTMLCanvasElement) {

@@ -4,7 +4,7 @@ import widgets/dialog
 import widgets/toasts
 import ./picture/pose { timeline_of }
 import ./rules/future { Future }
-import ./rules/game { Game, Move, Report }
+import ./rules/game { Game, Move, Refusal, Report }
 import ./rules/logbook { Logbook, Voyage }
 import ./sound
 import ./tune
@@ -74,11 +74,15 @@ fn change_shown(change: pure fn(edit Logbook)) -> Bool {
   })
 }
 
-// Makes the move, or else says why it can't be made.
+pub fn explain(move: Move, refusal: Refusal) -> Text {
+  if @is_looking_ahead { wording.refusal_today(move, refusal) } else { wording.refusal(refusal) }
+}
+
+// Makes the move today, whichever turn is in view, or else says why it can't be made.
 pub fn attempt(move: Move) -> Bool {
   var next = copy @game
   next.play(move) catch refusal {
-    toasts.show(wording.refusal(refusal), kind: :warning, duration: 3s)
+    toasts.show(explain(move, refusal), kind: :warning, duration: 3s)
     return false
   }
 

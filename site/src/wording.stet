@@ -2,7 +2,8 @@
 import ./rules/charters { Charter }
 import ./rules/district { District, Good, Kind, capacity }
 import ./rules/forecast { Happening, Load }
-import ./rules/game { Game, Refusal }
+import ./rules/future { Throw }
+import ./rules/game { Game, Move, Refusal }
 import ./rules/shortfall { Shortfall }
 import ./rules/sky { Sky, Spot, all_spots, east_of }
 import ./rules/storm { Storm }
@@ -24,6 +25,19 @@ pub table refusal(reason: Refusal) -> Str {
   :too_poor        => "You don't have enough coins. A home pays one for each meal."
   :nothing_there   => "There's no district there."
   :no_door_to_turn => "A dock has a door on both sides already."
+}
+
+// The view may have room or coins that today hasn't.
+pub fn refusal_today(move: Move, reason: Refusal) -> Text {
+  match (move, reason) {
+    (:moor(spot, _, _), :taken) => "Today there's still a district in {place(spot)}."
+    (_, :too_poor) => "You don't have enough coins today. A home pays one for each meal."
+    else => refusal(reason)
+  }
+}
+
+pub fn throws(all: [Throw]) -> Text {
+  "The storm throws it {all.map(it => "{it.toward.name} on turn {it.turn}").join(", then ")}."
 }
 
 pub table purpose(kind: Kind) -> Str {
@@ -64,7 +78,8 @@ pub fn sky(shown: Sky) -> Text {
 pub fn later_sky(shown: Game) -> Text {
   districts = all_spots().filter_map(spot => {
     district = try shown.sky.at(spot)
-    stock = Good.all.map(good => Load { good, crates: district.stock(good) }).filter(it => it.crates > 0)
+    stock =
+      Good.all.map(good => Load { good, crates: district.stock(good) }).filter(it => it.crates > 0)
     "{district.kind.label} in {place(spot)}{loads(", with ", stock)}."
   })
 
@@ -77,7 +92,12 @@ fn storm_place(storm: Storm) -> Text {
 }
 
 pub fn tally(shown: Game) -> Text {
-  charted = if shown.goal is some(goal) { "{min(shown.stars, goal)} of {stars(goal)}" } else { stars(shown.stars) }
+  charted = if shown.goal is some(goal) {
+    "{min(shown.stars, goal)} of {stars(goal)}"
+  } else {
+    stars(shown.stars)
+  }
+
   "{charted}, {shown.coins.with_noun("coin", "coins")}"
 }
 

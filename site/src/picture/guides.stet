@@ -9,10 +9,9 @@ import ./layout { Point, band_height, middle_of, place, tile_width }
 import ./pen { Pen, aqua, cream, disc, ink, line, rod, slab, write }
 
 // Every tile that's free to moor on has a dot, or a plus if this kind of district would work there.
-pub fn draw_moorings(pen: Pen, sky: Sky, kind: Kind) {
-  for spot in all_spots() {
+pub fn draw_moorings(pen: Pen, sky: Sky, open: [Spot], kind: Kind) {
+  for spot in open {
     band = sky.bands[spot.row]
-    if not band.is_in_reach or sky.at(spot) is not none { continue }
     (x, y) = (middle_of(spot).x, middle_of(spot).y)
     color = if band.climate == :sunlit { "#8a5a3c" } else { cream }
     pen.global_alpha = 0.6

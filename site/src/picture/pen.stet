@@ -10,6 +10,7 @@ pub const ink = "#211a36"
 pub const cream = "#fff6e0"
 pub const gold = "#ffd166"
 pub const aqua = "#6ff0dc"
+pub const violet = "#c9b2ff"
 
 pub table color_of(good: Good) -> Str {
   :food   => "#a5e667"
