@@ -64,7 +64,7 @@ pub view Board() {
       aria-roledescription="game board"
       aria-label={
         if session.is_looking_ahead {
-          wording.later_sky(outlook.shown)
+          wording.later_sky(outlook.shown, outlook.shipments)
         } else {
           wording.sky(session.game.sky)
         }

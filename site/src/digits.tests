@@ -1,7 +1,7 @@
 // Reads numbers off the canvas from its pixels, and compares them with the game's.
 import test_tabs { BrowserTab, TestColor, wait }
 import ./picture/layout { Point, middle_of, place }
-import ./player { board, click_tile, load, open_game, pass_turns, point }
+import ./player { board, click_tile, load, look_later, open_game, pass_turns, point }
 import ./rules/district { Good }
 import ./rules/game { Move }
 import ./rules/logbook { Logbook }
@@ -156,4 +156,35 @@ test "the storm's tag can be read when there's a meeting's tag beside it" {
   point(tab, 1, 5)
   wait(1s)
   expect tag_shown(tab, 0.4, 11.0) == "8" and tag_shown(tab, 0.5, 11.5) == "6"
+}
+
+// The number on the tag at the door that's north of this tile, and the way that its arrow points.
+fn shipment_shown(tab: BrowserTab, row: Int, column: Int) -> (Text, Text) {
+  door = place(F64(row) - 0.5, F64(column))
+  scale = tab.bounding_box(board()).width / layout.width
+  is_wide_below = tab.color_at(board(), (door.x - 13.5) * scale, (door.y + 3.0) * scale).g < 110
+  is_wide_above = tab.color_at(board(), (door.x - 13.5) * scale, (door.y - 3.0) * scale).g < 110
+  (
+    read_digits(tab, Point { ..door, x: door.x - 3.0 }, 18.0, color => color.g < 110),
+    if is_wide_below == is_wide_above {
+      "neither"
+    } else if is_wide_below {
+      "north"
+    } else {
+      "south"
+    },
+  )
+}
+
+test "a later turn's picture has its stores, and the crates that cross between bands" {
+  set_time_limit(120s)
+  tab = open_still(Logbook {})
+  look_later(tab, 5)
+  point(tab, 2, 1)
+  wait(1s)
+  expect shipment_shown(tab, 2, 1) == ("6", "north")
+  expect [Good.food, :lenses].map(good => count_shown(tab, 1, 1, good)) == ["5", "1"]
+  click_tile(tab, 2, 1)
+  wait(1s)
+  expect count_shown(tab, 2, 1, :food) == "4"
 }

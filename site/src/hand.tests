@@ -25,6 +25,7 @@ test "a farm that's aimed at a later turn is moored today, where its band will c
   aimed = described_sky(tab)
   expect aimed.contains("Home in band 2, tile 2, with 5 food and 1 lens.")
   expect aimed.contains("Farm in band 3, tile 2, with 4 food.")
+  expect aimed.ends_with("and 5. Crossing from band 3, tile 2 to band 2, tile 2: 6 food.")
   expect figures(tab) == ["0 / 4", "4", "0 / 30"] and tab.stored(:local, "sliding-clouds") is none
 
   click_tile(tab, 2, 1)

@@ -1,7 +1,7 @@
 // The forecasts that the page shows, which count the district that the player is about to moor.
 import ./hand
 import ./rules/forecast { Event, events_for }
-import ./rules/future { Future }
+import ./rules/future { Future, Shipment }
 import ./rules/game { Game }
 import ./rules/shortfall { Shortfall, shortfall }
 import ./session
@@ -12,6 +12,8 @@ pub live future: Future = if hand.trial is some(trial) { Future(trial) } else { 
 
 // The game on the turn that's in view.
 pub live shown: Game = @future.on(session.turn_in_view)
+
+pub live shipments: List<Shipment> = @future.shipments(session.turn_in_view)
 
 // How the game ends if nothing more is done.
 pub live ending: Game = @future.ending()

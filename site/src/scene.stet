@@ -3,7 +3,7 @@ import browser
 import ./hand
 import ./outlook
 import ./picture/constellations { draw_figure, draw_rising_stars, figure_of }
-import ./picture/guides { draw_frame, draw_moorings, draw_threads }
+import ./picture/guides { draw_frame, draw_moorings, draw_shipments, draw_threads }
 import ./picture/layout
 import ./picture/night { draw_night }
 import ./picture/pen { Pen, cream, violet }
@@ -63,11 +63,11 @@ fn draw(pen: Pen, edit clouds: Clouds, seconds: F64) {
   draw_moorings(pen, session.game.sky, hand.open_tiles, hand.kind)
   draw_town(pen, Pose { ..pose, pieces: pose.pieces.filter(it => not is_aimed(it)) }, seconds)
   draw_rising_stars(pen, figure, stars_in_place(), pose)
-  spot = hand.subject else return
-  draw_hand(pen, pose, spot, seconds)
+  if hand.subject is some(spot) { draw_hand(pen, pose, spot, seconds) }
+  draw_shipments(pen, outlook.shipments)
 
   // The threads' tags count from today, so they'd mislead on a later turn's sky.
-  if session.playback is none and not session.is_looking_ahead {
+  if hand.subject is some(spot) and session.playback is none and not session.is_looking_ahead {
     draw_threads(pen, outlook.planned, spot, outlook.events)
   }
 }

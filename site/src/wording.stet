@@ -2,7 +2,7 @@
 import ./rules/charters { Charter }
 import ./rules/district { District, Good, Kind, capacity }
 import ./rules/forecast { Happening, Load }
-import ./rules/future { Throw }
+import ./rules/future { Shipment, Throw }
 import ./rules/game { Game, Move, Refusal }
 import ./rules/shortfall { Shortfall }
 import ./rules/sky { Sky, Spot, all_spots, east_of }
@@ -74,8 +74,8 @@ pub fn sky(shown: Sky) -> Text {
   if districts.is_empty() { "An empty sky." } else { districts.join(" ") }
 }
 
-// The same for a later turn, with what would be in store and where the storm would be.
-pub fn later_sky(shown: Game) -> Text {
+// The same for a later turn, with its stores, its storm and the goods that cross between bands.
+pub fn later_sky(shown: Game, shipments: [Shipment]) -> Text {
   districts = all_spots().filter_map(spot => {
     district = try shown.sky.at(spot)
     stock =
@@ -83,7 +83,10 @@ pub fn later_sky(shown: Game) -> Text {
     "{district.kind.label} in {place(spot)}{loads(", with ", stock)}."
   })
 
-  (["Looking ahead to turn {shown.turn}."] + districts + [storm_place(shown.storm)]).join(" ")
+  trips = shipments.map(it => "Crossing from {place(it.from)} to {place(it.to)}: {load(it.load)}.")
+  (["Looking ahead to turn {shown.turn}."] + districts + [storm_place(shown.storm)] + trips).join(
+    " "
+  )
 }
 
 fn storm_place(storm: Storm) -> Text {

@@ -2,11 +2,12 @@
 import browser
 import ../rules/district { Kind }
 import ../rules/forecast { Event }
+import ../rules/future { Shipment }
 import ../rules/game { Game }
 import ../rules/sky { Sky, Spot, all_spots, column_count }
 import ../rules/storm { Storm }
 import ./layout { Point, band_height, middle_of, place, tile_width }
-import ./pen { Pen, aqua, cream, disc, ink, line, rod, slab, write }
+import ./pen { Pen, aqua, color_of, cream, disc, ink, line, rod, shape, slab, write }
 
 // Every tile that's free to moor on has a dot, or a plus if this kind of district would work there.
 pub fn draw_moorings(pen: Pen, sky: Sky, open: [Spot], kind: Kind) {
@@ -41,6 +42,32 @@ pub fn draw_frame(pen: Pen, row: F64, column: F64, color: Str) {
     pen.line_width = thickness
     pen.stroke()
   }
+}
+
+// Each load has a tag on its door, in its good's color and shape, with an arrow for its way.
+pub fn draw_shipments(pen: Pen, shipments: [Shipment]) {
+  for shipment in shipments {
+    (door, good) = (door_of(shipment), shipment.load.good)
+    is_shared = shipments.count(other => door_of(other) == door) > 1
+    x = door.x + (if not is_shared { 0.0 } else if good == :food { -20.0 } else { 20.0 })
+    slab(
+      pen,
+      color_of(good),
+      x - 19.5,
+      door.y - 11.0,
+      39.0,
+      22.0,
+      radius: if good == :food { 2.0 } else { 11.0 },
+    )
+    way = F64(shipment.to.row - shipment.from.row)
+    (tip, base) = (door.y + 5.0 * way, door.y - 4.0 * way)
+    shape(pen, ink, [(x - 11.0, tip), (x - 14.5, base), (x - 7.5, base)])
+    write(pen, ink, 15, "{shipment.load.crates}", x + 6.0, door.y)
+  }
+}
+
+fn door_of(shipment: Shipment) -> Point {
+  place(F64(shipment.from.row + shipment.to.row) / 2.0, F64(shipment.from.column))
 }
 
 // Threads lead from a district to each one that it will meet, and to the storm if that will throw

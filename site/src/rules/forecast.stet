@@ -169,7 +169,7 @@ spec fn flow(crossing: Crossing, from: Spot, to: Spot, good: Good) -> Int {
 }
 
 // Two docks may pass a crate there and back, so this is what's left once those cancel out.
-fn loads(report: Report, from: Spot, to: Spot) -> List<Load> {
+pub fn loads(report: Report, from: Spot, to: Spot) -> List<Load> {
   claim every load: Load {
     result.has(load)
       == (load.crates > 0

@@ -1,8 +1,9 @@
 // A game's turns from today to its end, if the player only passes.
 import ./district { Facing }
-import ./forecast { passed }
+import ./forecast { Load, loads, passed }
 import ./game { Game }
-import ./sky { Spot, column_count }
+import ./sky { Spot, all_spots, column_count }
+import ./trade { partners }
 
 // The first day is today, and the last is the one on which the game ends.
 pub type Future { days: List<Game> }
@@ -73,6 +74,22 @@ pub fn Future.star_turns(self) -> List<Int> {
   }
 
   turns
+}
+
+pub data Shipment { from: Spot, to: Spot, load: Load }
+
+// What crosses from one band to another on the turn that's shown for `turn`, unless that's today.
+pub fn Future.shipments(self, turn: Int) -> List<Shipment> {
+  require @today().turn <= turn <= @today().last_turn
+
+  if @on(turn).turn == @today().turn { return [] }
+  (_, report) = @on(@on(turn).turn - 1).next_turn()
+  all_spots()
+    .flat_map(
+      from => partners(report.blown, from)
+        .filter(to => to.row != from.row)
+        .flat_map(to => loads(report, from, to).map(load => Shipment { from, to, load }))
+    )
 }
 
 // Today's tile that its band would carry to `spot`, by the turn that's shown for `turn`.

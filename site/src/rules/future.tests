@@ -1,6 +1,6 @@
 import ./charters { Charter }
 import ./sketch { busy_game }
-import ./district { Kind }
+import ./district { Good, Kind }
 
 fn first_harvest_with_farm() -> Game {
   var game = Game(Charter.first_harvest.setup())
@@ -78,4 +78,31 @@ test "in a busy sky, what's moored for a later turn is on its tile then, or is s
 
   expect foretold == seen
   expect game.sky.at(pointed)?.id == id or not seen.is_empty()
+}
+
+test "in a busy sky, a turn's shipments are the crates that then cross between bands" (seed: Int) {
+  var game = busy_game(seed)
+  future = Future(game)
+  expect future.shipments(0).is_empty()
+  while game.outcome() == :playing {
+    var net = Map<(Spot, Spot, Good), Int>()
+    for crossing in game.end_turn().crossings {
+      if crossing.from.row == crossing.to.row { continue }
+      net.get_or_insert((crossing.from, crossing.to, crossing.good), 0) += 1
+      net.get_or_insert((crossing.to, crossing.from, crossing.good), 0) -= 1
+    }
+
+    shipments = future.shipments(game.turn)
+    expect shipments.size == net.count((_, crates) => crates > 0)
+    expect Map.of(shipments, it => ((it.from, it.to, it.load.good), it.load.crates))
+      == net.filter((_, crates) => crates > 0)
+  }
+}
+
+test "after a win, they're the winning turn's" {
+  var game = Game(Charter.ferry.setup())
+  game.play(:moor(Spot { row: 4, column: 3 }, :farm, :north))
+  game.play(:moor(Spot { row: 3, column: 6 }, :dock, :north))
+  future = Future(game)
+  expect not future.shipments(22).is_empty() and future.shipments(30) == future.shipments(22)
 }
