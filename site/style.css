@@ -37,7 +37,7 @@
 
 .game {
   --side: 21rem;
-  --stage: max(34rem, min(100vw - var(--side) - 3rem, (100dvh - 9.75rem) * 1100 / 700));
+  --stage: max(34rem, min(100vw - var(--side) - 3rem, (100dvh - 12.75rem) * 1100 / 700));
   display: grid;
   align-content: center;
   box-sizing: border-box;
@@ -47,13 +47,16 @@
   padding: 0 1rem 1rem;
 }
 
+/* A wide, low window has width that the picture can't use. */
+@media (width >= 64rem) and (aspect-ratio >= 16 / 9) { .game { --side: 24rem } }
+
 .masthead { display: flex; align-items: center; gap: 0.25rem; height: 3.5rem; margin: 0; padding: 0 }
 h1, h2 { font-family: var(--font-heading); letter-spacing: 0 }
 .masthead h1 { margin: 0 auto 0 0; font-size: 1.55rem; font-weight: 600; font-style: italic }
 .masthead .sound[aria-pressed="true"]:not(:hover) { background: none }
 
 main { display: grid; grid-template-columns: var(--stage) var(--side); gap: 1rem; padding: 0 }
-.stage { container: stage / inline-size; display: grid; gap: 0.75rem; align-content: start }
+.stage { container: stage / inline-size; display: grid; gap: 0.5rem; align-content: start }
 
 /* The panel takes its height from the stage, so that pointing at things never moves the page. */
 aside { display: flex; flex-direction: column; gap: 0.75rem; contain: size; min-height: 34rem }
@@ -86,13 +89,33 @@ aside :is(h2, h3, p, ol, dl) { margin: 0; text-wrap: wrap }
 
 /* A later turn has a dashed frame, and a banner in the night sky, clear of every tile. */
 
-.board.ahead::after { content: ""; position: absolute; inset: 0; border: 3px dashed var(--violet); border-radius: 14px; pointer-events: none }
+.board.ahead { outline: 3px dashed var(--violet) }
 .banner { position: absolute; inset: 0 auto auto 0; display: flex; align-items: center; gap: 1rem; font-size: 0.85rem; line-height: 1.25 }
 .ahead .banner { padding: 0.5rem 0.8rem; border-end-end-radius: 14px; background: var(--violet); color: var(--night) }
 .banner p { margin: 0 }
 .banner button { flex: none; border-color: transparent; background: var(--night); color: var(--cream) }
 .banner button:hover { background: var(--line) }
 .banner button:focus-visible { outline: 2px solid var(--night); outline-offset: 2px }
+
+/* The timeline. Its marks are inset by half a thumb, so that each is where the thumb would be. */
+
+.timeline { --thumb: 1rem; display: flex; align-items: center; height: 2.75rem }
+.timeline button { flex: none }
+.track { position: relative; flex: 1; height: 100%; margin-inline: 1.7rem 0.25rem; font-size: 0.7rem; line-height: 1; color: var(--dim) }
+.track .now { position: absolute; top: 50%; right: 100%; translate: -0.2rem -50% }
+.track input { --primary: var(--violet); position: relative; z-index: 1; display: block; width: 100%; height: 100%; margin: 0; padding: 0; appearance: none; background: none; cursor: pointer; touch-action: pan-y }
+.track input::-webkit-slider-runnable-track { height: var(--thumb); background: none }
+.track input::-moz-range-track { background: none }
+.track input::-webkit-slider-thumb { box-sizing: border-box; width: var(--thumb); height: var(--thumb); margin: 0; border: 2px solid var(--night); border-radius: 50%; appearance: none; background: var(--violet) }
+.track input::-moz-range-thumb { box-sizing: border-box; width: var(--thumb); height: var(--thumb); border: 2px solid var(--night); border-radius: 50%; background: var(--violet) }
+.ticks, .marks { position: absolute; inset: 0 calc(var(--thumb) / 2); margin: 0; padding: 0; list-style: none }
+.ticks { inset-block: calc(50% - 3px); display: flex; justify-content: space-between; background: var(--line) }
+.ticks i { width: 1px; background: #7d73ad }
+.marks li { position: absolute; margin: 0; translate: -50% 0 }
+.marks .star { top: 0.1rem; width: 0.75rem; height: 0.75rem; background: var(--cream); clip-path: polygon(50% 0, 63% 37%, 100% 50%, 63% 63%, 50% 100%, 37% 63%, 0 50%, 37% 37%) }
+.marks .last { bottom: 0; left: 100% }
+.marks .limit { bottom: 0; color: var(--metal); font-weight: 650 }
+.marks .limit::before { content: ""; display: block; width: 3px; height: 1rem; margin: 0 auto 0.15rem; border-radius: 2px; background: var(--metal) }
 
 /* The tray. */
 
@@ -217,7 +240,6 @@ dialog h2 { font-size: 1.5rem }
   .game { align-content: start; width: auto; padding-inline: 0.5rem }
   .masthead h1 { font-size: clamp(1.1rem, 5vw, 1.55rem) }
   main { grid-template-columns: minmax(0, 1fr); gap: 0.5rem }
-  .stage { gap: 0.5rem }
   aside { display: contents }
   aside > section { gap: 0.4rem; padding: 0.6rem 0.8rem }
   .brief { order: -1; font-size: 0.85rem }

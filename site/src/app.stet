@@ -11,6 +11,7 @@ import ./panel { Figures, Outlook, TurnButtons }
 import ./rules/logbook { Logbook }
 import ./session
 import ./sound
+import ./timeline { Timeline }
 import ./tray { Tray }
 import ./voyages { Brief, CharterList, Ending }
 
@@ -48,7 +49,7 @@ view Page() {
       </button>
     </header>
     <main>
-      <div class="stage"><Board/><Tray/></div>
+      <div class="stage"><Board/><Timeline/><Tray/></div>
       <aside>
         <Brief/>
         // The outlook's length varies, so it goes last, where it can't move the buttons.

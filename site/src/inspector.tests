@@ -53,7 +53,8 @@ test "either the keys or the mouse alone can read to the end of any forecast" {
       point(tab, 2, 5)
       tab.scroll_by(board(), 0.0, 200.0)
     } else {
-      for key in ["tab", "end"] { tab.press(key) }
+      tab.press("tab")
+      if not tab.is_focused("Turn in view") { tab.press("end") }
     }
 
     wait(500ms)

@@ -15,6 +15,8 @@ pub live shown: Game = @future.on(session.turn_in_view)
 
 pub live shipments: List<Shipment> = @future.shipments(session.turn_in_view)
 
+pub live star_turns: List<Int> = @future.star_turns()
+
 // How the game ends if nothing more is done.
 pub live ending: Game = @future.ending()
 
