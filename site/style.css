@@ -103,11 +103,12 @@ aside :is(h2, h3, p, ol, dl) { margin: 0; text-wrap: wrap }
 .timeline button { flex: none }
 .track { position: relative; flex: 1; height: 100%; margin-inline: 1.7rem 0.25rem; font-size: 0.7rem; line-height: 1; color: var(--dim) }
 .track .now { position: absolute; top: 50%; right: 100%; translate: -0.2rem -50% }
-.track input { --primary: var(--violet); position: relative; z-index: 1; display: block; width: 100%; height: 100%; margin: 0; padding: 0; appearance: none; background: none; cursor: pointer; touch-action: pan-y }
+.track input { position: relative; z-index: 1; display: block; width: 100%; height: 100%; margin: 0; padding: 0; appearance: none; background: none; cursor: pointer; touch-action: pan-y }
+.track input:focus-visible { outline: 2px solid var(--gold); outline-offset: 0; border-radius: 8px }
 .track input::-webkit-slider-runnable-track { height: var(--thumb); background: none }
 .track input::-moz-range-track { background: none }
-.track input::-webkit-slider-thumb { box-sizing: border-box; width: var(--thumb); height: var(--thumb); margin: 0; border: 2px solid var(--night); border-radius: 50%; appearance: none; background: var(--violet) }
-.track input::-moz-range-thumb { box-sizing: border-box; width: var(--thumb); height: var(--thumb); border: 2px solid var(--night); border-radius: 50%; background: var(--violet) }
+.track input::-webkit-slider-thumb { box-sizing: border-box; width: var(--thumb); height: var(--thumb); margin: 0; border: 2px solid var(--night); border-radius: 50%; appearance: none; background: var(--violet); box-shadow: none }
+.track input::-moz-range-thumb { box-sizing: border-box; width: var(--thumb); height: var(--thumb); border: 2px solid var(--night); border-radius: 50%; background: var(--violet); box-shadow: none }
 .ticks, .marks { position: absolute; inset: 0 calc(var(--thumb) / 2); margin: 0; padding: 0; list-style: none }
 .ticks { inset-block: calc(50% - 3px); display: flex; justify-content: space-between; background: var(--line) }
 .ticks i { width: 1px; background: #7d73ad }
@@ -177,12 +178,17 @@ aside :is(h2, h3, p, ol, dl) { margin: 0; text-wrap: wrap }
 .inspector:focus-visible { outline: 2px solid var(--gold); outline-offset: -2px }
 .inspector header { display: flex; align-items: center; gap: 0.75rem }
 .inspector hgroup p { color: var(--dim); font-size: 0.82rem }
-.today { color: var(--violet) }
+.inspector hgroup .today { color: var(--violet) }
 .caution { color: var(--rose) }
 .events { display: grid; gap: 0.3rem; padding: 0; list-style: none; font-size: 0.85rem }
-.events li { display: flex; align-items: baseline; gap: 0.5rem }
+.events :is(li, button) { display: flex; align-items: baseline; gap: 0.5rem }
+.events button { flex: 1; justify-content: start; min-height: 0; padding: 0; border-radius: 0.7em; font: inherit; text-align: start; white-space: normal }
+.events button span { text-decoration: underline dotted var(--dim); text-underline-offset: 0.2em }
+.events button:is(:hover, [aria-current="true"]) { background: var(--line) }
 .events b { flex: none; width: 2.9rem; border-radius: 1em; background: var(--aqua); color: var(--night); text-align: center }
 .events .storm b { background: var(--rose) }
+
+@media (pointer: coarse) { .events button { padding-block: 0.3rem } }
 
 /* A mouse moors with a click, and loses its aim on the way to this button. */
 @media (hover: hover) and (pointer: fine) { .moor { display: none } }

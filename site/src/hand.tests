@@ -20,6 +20,7 @@ test "a farm that's aimed at a later turn is moored today, where its band will c
     "In band 3, tile 2, door north",
     "Today's tile is band 3, tile 9.",
     "In store on turn 5: 4 of 8 food",
+    "Counted from today, turn 0.",
   ]
   expect banner(tab) == ["Looking ahead to turn 5", "0 of 4 stars, 1 coin"]
   aimed = described_sky(tab)
@@ -88,6 +89,7 @@ test "a farm that the storm would throw is shown where it lands, and the page sa
     "Today's tile is band 4, tile 5.",
     "The storm throws it south on turn 1.",
     "In store on turn 1: 2 of 8 food",
+    "Counted from today, turn 0.",
   ]
   expect tab.texts(css(".outlook")) == [
     "With this farm, no stars get charted: no observatory gathers three lenses in a clear band.",
@@ -109,8 +111,8 @@ test "one that's thrown there and back is in its own band, but the page still sa
   point(tab, 3, 2)
   expect card(tab)[1..5] == [
     "In band 4, tile 6, door north",
-    "It's idle in a squally band. It needs a sunlit one.",
     "Today's tile is band 4, tile 5.",
+    "It's idle in a squally band. It needs a sunlit one.",
     "The storm throws it south on turn 1, then north on turn 2.",
   ]
 }

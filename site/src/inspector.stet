@@ -2,7 +2,7 @@
 import browser
 import ./hand
 import ./outlook
-import ./rules/forecast
+import ./rules/forecast { Event }
 import ./rules/district { District }
 import ./rules/game { Move, door_cost, salvage_value }
 import ./rules/sky { Spot }
@@ -23,10 +23,7 @@ pub view Inspector() {
     if hand.subject_id is some(id) {
       <Card id={id}/>
     } else if (hand.cursor, hand.berth, hand.objection) is (some(spot), some(berth), some(reason)) {
-      <hgroup><h3>"Open cloud"</h3><p>"In {wording.place(spot)}"</p></hgroup>
-      if session.is_looking_ahead {
-        <p class="today">"Today's tile is {wording.place(berth)}."</p>
-      }
+      <hgroup><h3>"Open cloud"</h3><p>"In {wording.place(spot)}"</p><Today spot={berth}/></hgroup>
       <p class="caution">{session.explain(:moor(berth, hand.kind, hand.facing), reason)}</p>
     } else {
       <header>
@@ -46,16 +43,29 @@ view Card(id: Int) {
   spot = outlook.shown.sky.find(id) else return
   district = outlook.shown.sky.at(spot) else return
   today = outlook.planned.sky.find(id) else return
+  climate = session.game.sky.bands[spot.row].climate
   is_new = hand.trial is not none
 
-  <Summary
-    title={if is_new { "New {district.kind.name}" } else { district.kind.label }}
-    district={district}
-    spot={spot}
-  />
+  <header>
+    <Portrait kind={district.kind}/>
+    <hgroup>
+      <h3>
+        if is_new { "New {district.kind.name}" } else { {district.kind.label} }
+      </h3>
+      <p>"In {wording.place(spot)}, {wording.doors(district)}"</p>
+      <Today spot={today}/>
+    </hgroup>
+  </header>
+
+  // These come first, so that choosing a line can't slide them under the pointer.
+  if not is_new and session.is_playing and session.game.sky.bands[today.row].is_in_reach {
+    <Changes district={district} spot={today}/>
+  }
+  if district.kind.needs is some(needed) and needed != climate {
+    <p class="caution">"It's idle in a {climate.label} band. It needs a {needed.label} one."</p>
+  }
+  if is_new { <Detours id={id}/> }
   if session.is_looking_ahead {
-    <p class="today">"Today's tile is {wording.place(today)}."</p>
-    if is_new { <Detours id={id}/> }
     <p class="stores">
       "In store on turn {outlook.shown.turn}: {wording.stores(district).join(", ")}"
     </p>
@@ -66,21 +76,13 @@ view Card(id: Int) {
     <button class="small moor" on.click={if hand.cursor is some(aimed) { hand.tap(aimed) }}>
       "Moor it here for {district.kind.cost} coins"
     </button>
-  } else if session.is_playing and session.game.sky.bands[today.row].is_in_reach {
-    <Changes district={district} spot={today}/>
   }
   if session.is_playing { <Events/> }
 }
 
-view Summary(title: Str, district: District, spot: Spot) {
-  live climate = session.game.sky.bands[spot.row].climate
-
-  <header>
-    <Portrait kind={district.kind}/>
-    <hgroup><h3>{title}</h3><p>"In {wording.place(spot)}, {wording.doors(district)}"</p></hgroup>
-  </header>
-  if district.kind.needs is some(needed) and needed != @climate {
-    <p class="caution">"It's idle in a {@climate.label} band. It needs a {needed.label} one."</p>
+view Today(spot: Spot) {
+  if session.is_looking_ahead {
+    <p class="today">"Today's tile is {wording.place(spot)}."</p>
   }
 }
 
@@ -110,11 +112,34 @@ view Events() {
     <ol class="events" aria-label="Turns to come">
       for index, coming in outlook.events key index {
         <li class.storm={coming.happening is :thrown(_, _)}>
-          <b>"in {coming.in_turns}"</b>" "<span>{wording.happening(coming.happening)}</span>
+          if hand.trial is none {
+            <button
+              class="plain"
+              aria-current={session.game.turn + coming.in_turns == session.chosen_turn}
+              on.click={look_in(coming.in_turns)}
+            >
+              <Line coming={coming}/>
+            </button>
+          } else {
+            <Line coming={coming}/>
+          }
         </li>
       }
     </ol>
   }
+  if session.is_looking_ahead {
+    <p class="muted">"Counted from today, turn {session.game.turn}."</p>
+  }
+}
+
+view Line(coming: Event) {
+  <b>"in {coming.in_turns}"</b>" "<span>{wording.happening(coming.happening)}</span>
+}
+
+// The cursor would stay on its tile, so the district is picked to keep its card on show.
+fn look_in(turns: Int) {
+  if hand.subject_id is some(id) { hand.pick(id) }
+  session.look_at(session.game.turn + turns)
 }
 
 view Changes(district: District, spot: Spot) {

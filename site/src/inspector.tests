@@ -1,5 +1,7 @@
 import test_tabs { BrowserTab, becomes_true, css, wait }
-import ./player { board, click_tile, load, open_game, point }
+import ./player {
+  banner, board, click_tile, described_sky, load, look_later, open_game, point, with_farm,
+}
 import ./rules/game { Move }
 import ./rules/logbook { Logbook }
 import ./rules/sky { Spot }
@@ -61,4 +63,49 @@ test "either the keys or the mouse alone can read to the end of any forecast" {
   }
 
   expect is_in_panel(tab, last) and tab.is_visible("In band 3, tile 6, doors north and south")
+}
+
+test "a picked district's forecast counts from today, and choosing a line views that turn" {
+  tab = open_game()
+  load(tab, with_farm(:far_fields, 3, 4))
+  click_tile(tab, 3, 4)
+  lines = tab.texts(css(".events li"))
+  tab.click("in 6 Meets a dock, gives 2 food")
+  expect banner(tab) == ["Looking ahead to turn 6", "0 of 8 stars, 10 coins"]
+  expect described_sky(tab)
+    == "Looking ahead to turn 6. Observatory in band 2, tile 4. Home in band 3, tile 1, with 1 lens. Dock in band 3, tile 2. Home in band 3, tile 3, with 1 lens. Farm in band 4, tile 2. The storm covers tiles 9 and 10 of bands 4 and 5. Crossing from band 4, tile 2 to band 3, tile 2: 2 food."
+  expect tab.is_visible("In band 4, tile 2, door north") and tab.texts(css(".events li")) == lines
+  expect tab.texts(css(".events [aria-current=true] b")) == ["in 6"]
+
+  // Escape lets go of the district first.
+  tab.press("escape")
+  expect banner(tab).size == 2 and tab.is_visible("Moor a farm")
+}
+
+test "a line that's chosen by the keys keeps its district and the focus, later in a game too" {
+  tab = open_game()
+  var book = with_farm(:far_fields, 3, 4)
+  book.moves.get_or_insert(book.voyage, []).extend([:end_turn, :end_turn])
+  load(tab, book)
+  look_later(tab, 1)
+  for key in ["left", "down", "left", "left"] { tab.press(key) }
+  line = "in 4 Meets a dock, gives 2 food"
+  tab.press_in(line, "enter")
+  expect banner(tab)[0] == "Looking ahead to turn 6" and tab.is_focused(line)
+  expect tab.is_visible("In band 4, tile 2, door north")
+    and tab.is_visible("Counted from today, turn 2.")
+}
+
+test "a double click on a line doesn't land on a button that makes a move" {
+  tab = open_game()
+  tab.resize(1600, 1000)
+  load(tab, with_farm(:first_harvest, 2, 8))
+  click_tile(tab, 2, 8)
+  line = tab.bounding_box(css(".events li:first-child"))
+  tab.click("in 5 Meets a home, gives 6 food")
+  for button in tab.bounding_boxes(css(".inspector .row button")) {
+    expect not button.overlaps(line)
+  }
+
+  expect tab.count(css(".inspector .row button")) == 2
 }
