@@ -41,6 +41,14 @@ pub view Help(on.close) {
     <p>
       "There's no luck in it. Point at a tile, or tap it once, to see what would come of mooring there. Click, tap again or press Enter to moor."
     </p>
+    <h3>"Looking ahead"</h3>
+    <p>
+      "Choose a turn on the timeline, or step with [ and ], to see the sky as it would be if you only passed. Stars on the timeline are the turns that would chart one, and the two bars are the limits for gold and silver. A tag on a door is what crosses between bands on that turn. Looking is free, and changes nothing."
+    </p>
+    <p>
+      "You can build from there. Point at a tile, and the district is moored today, with today's coins, on the tile that its band will carry there. The side panel warns you if the storm would throw it on the way. Pick a district to turn it or salvage it today, or choose a line of its forecast to see that turn."
+    </p>
+    <p>"Back to now returns to today, and so does Escape when nothing is aimed at or picked."</p>
     <h3 class="wide-only">"Keys"</h3>
     <shortcuts.Sheet class="wide-only" commands={keys.commands}/>
     <footer><button class="primary" on.click={on.close()}>"Back to the clouds"</button></footer>

@@ -48,3 +48,9 @@ test "the door turns back again, by its key or by a right click" {
   tab.right_click(board())
   expect tab.attribute("Door south", "aria-pressed") == "true" and figures(tab)[1] == "4"
 }
+
+test "the help explains looking ahead, and lists its keys" {
+  tab = open_game()
+  tab.click("How to play")
+  expect tab.is_visible("Looking ahead") and tab.has_text(css(".help .shortcuts"), "Look later")
+}
