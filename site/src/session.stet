@@ -40,6 +40,9 @@ pub live in_view: Game = @future.on(@turn_in_view)
 
 // A turn that's off either end of the timeline is taken as that end.
 pub fn look_at(turn: Int) {
+  // Moves, medals and best scores all live in the save, so looking changes none of them.
+  claim never uses Storage
+
   if not @is_playing or turn <= @game.turn { return come_back() }
   halt()
   @chosen_turn = min(turn, @game.last_turn)

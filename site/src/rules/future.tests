@@ -1,6 +1,6 @@
 import ./charters { Charter }
 import ./sketch { busy_game }
-import ./district { Good, Kind }
+import ./district { Good }
 
 fn first_harvest_with_farm() -> Game {
   var game = Game(Charter.first_harvest.setup())
