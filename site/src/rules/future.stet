@@ -240,7 +240,6 @@ proof fn is_never_thrown(future: Future, id: Int, turn: Int, turns: Int) {
     spec day = future.days[index].turn
     prove not future.throws(id, turn).has(Throw { turn: day, toward: :north })
     prove not future.throws(id, turn).has(Throw { turn: day, toward: :south })
-    prove future.on(day) == future.days[index] and future.on(day - 1) == future.days[index - 1]
   }
 }
 
