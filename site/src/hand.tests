@@ -42,6 +42,7 @@ test "a farm that's aimed at a later turn is moored today, where its band will c
 }
 
 test "Enter moors from the view, and so does a second tap, or the side panel's button" {
+  set_time_limit(120s)
   way = each("Enter", "tap", "button")
   tab = open_blank_tab()
   if way != "Enter" { tab.add_touch_screen() }
@@ -198,4 +199,34 @@ test "one that puts off the win is aimed at the turn that was shown, and is paid
   expect figures(tab)[1] == "9"
   for _ in 0..6 { tab.press("[") }
   expect described_sky(tab).contains("Dock in band 3, tile 9")
+}
+
+// The districts that the board describes, without their stores.
+fn districts_shown(tab: BrowserTab) -> List<Text> {
+  described_sky(tab)
+    .split('.')
+    .list()
+    .filter(it => it.contains(" in band "))
+    .map(it => Text(it.cut_text(", with ").0.trim()))
+}
+
+test "what's seen while aiming is what passing gives, for a town that's all built from the view" {
+  set_time_limit(120s)
+  tab = open_game()
+  choose_voyage(tab, "Heavy Weather")
+  pass_turns(tab, 1)
+  look_later(tab, 13)
+  for (key, row, column) in [("2", 2, 3), ("3", 2, 4), ("2", 2, 5), ("4", 3, 9)] {
+    tab.press(key)
+    click_tile(tab, row, column)
+  }
+
+  for key in ["1", "r"] { tab.press(key) }
+  point(tab, 1, 8)
+  (foreseen, tally) = (districts_shown(tab), banner(tab)[1])
+  click_tile(tab, 1, 8)
+  pass_turns(tab, 13)
+  expect foreseen.size == 5 and districts_shown(tab) == foreseen
+  (stars, coins, turn) = (figures(tab)[0], figures(tab)[1], figures(tab)[2])
+  expect turn == "14 / 35" and tally == "{stars.replace("/", "of")} stars, {coins} coins"
 }

@@ -46,7 +46,10 @@ pub fn hear(key: KeyEvent) {
       Window.focus("board")
     }
     :turn_door => hand.turn_door()
-    :let_go => if hand.subject is none { session.come_back() } else { hand.let_go() }
+    :let_go => {
+      if hand.subject is none { session.come_back() }
+      hand.let_go()
+    }
     :next_turn => session.end_turn()
     :run => session.toggle_running()
     :undo => session.undo()

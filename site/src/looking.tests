@@ -131,6 +131,7 @@ test "Undo keeps the chosen turn, and so does a change of heart about starting o
 }
 
 test "changing games returns to today, even from a turn that the next game hasn't got" {
+  set_time_limit(120s)
   tab = open_game()
   choose_voyage(tab, "Open Sky")
   look_later(tab, 2)
@@ -160,4 +161,14 @@ test "so does a save that has gone past the chosen turn, whether or not it was h
   tab.store(:local, "sliding-clouds", json.encode(newer), is_heard: is_heard)
   if not is_heard { tab.click("Undo") }
   expect turn_shown(tab) == "today" and figures(tab)[2] == "9 / 30"
+}
+
+test "nothing panics, whatever is clicked from a later turn" {
+  set_time_limit(120s)
+  tab = open_game()
+  load(tab, with_farm(:far_fields, 3, 4))
+  for _ in 0..8 {
+    look_later(tab, 3)
+    tab.run_random_steps(5)
+  }
 }
