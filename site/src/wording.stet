@@ -25,6 +25,7 @@ pub table refusal(reason: Refusal) -> Str {
   :too_poor        => "You don't have enough coins. A home pays one for each meal."
   :nothing_there   => "There's no district there."
   :no_door_to_turn => "A dock has a door on both sides already."
+  :already_hoisted => "It has a sail already."
 }
 
 // The view may have room or coins that today hasn't.

@@ -39,8 +39,14 @@ pub fn Facing.opposite(self) -> Facing {
 }
 
 // The id stays with a district wherever the wind takes it.
-pub data District { id: Int, kind: Kind, facing: Facing, food: Int = 0, lenses: Int = 0 }
-  where 0 <= food <= capacity(kind, :food) and 0 <= lenses <= capacity(kind, :lenses)
+pub data District {
+  id: Int,
+  kind: Kind,
+  facing: Facing,
+  food: Int = 0,
+  lenses: Int = 0,
+  has_sail: Bool = false,
+} where 0 <= food <= capacity(kind, :food) and 0 <= lenses <= capacity(kind, :lenses)
 
 pub fn District.stock(self, good: Good) -> Int {
   if good == :food { @food } else { @lenses }

@@ -6,12 +6,27 @@ import ./trade { Crossing, accounts_for, are_fair, is_settled, trade }
 import ./work { Work, count_due, have_all_worked, lists_work_due, work }
 
 pub const door_cost = 1
+pub const sail_cost = 2
 
 // How a game begins and ends. With no goal, it goes on to its last turn.
 pub data Setup { sky: Sky, storm: Storm, coins: Size, goal: Int?, last_turn: Size }
 
-pub type Move = moor(Spot, Kind, Facing) | turn_door(Spot) | salvage(Spot) | end_turn
-pub type Refusal = game_over | out_of_reach | taken | too_poor | nothing_there | no_door_to_turn
+pub type Move =
+  | moor(Spot, Kind, Facing)
+  | turn_door(Spot)
+  | salvage(Spot)
+  | hoist_sail(Spot)
+  | end_turn
+
+pub type Refusal =
+  | game_over
+  | out_of_reach
+  | taken
+  | too_poor
+  | nothing_there
+  | no_door_to_turn
+  | already_hoisted
+
 pub type Outcome = playing | won | out_of_time
 
 // Each stage of a turn, so that the page can play it back and a forecast can look inside it.
@@ -71,13 +86,14 @@ spec fn payment_for(sky: Sky, move: Move) -> Int {
     :moor(_, kind, _) => -kind.cost
     :turn_door(_) => -1
     :salvage(spot) => (sky.at(spot)?.kind.cost else 0).floor_div(2)
+    :hoist_sail(_) => -2
     :end_turn => 0
   }
 }
 
 spec fn target_of(move: Move) -> Spot? {
   match move {
-    :moor(spot, _, _) | :turn_door(spot) | :salvage(spot) => spot
+    :moor(spot, _, _) | :turn_door(spot) | :salvage(spot) | :hoist_sail(spot) => spot
     :end_turn => none
   }
 }
@@ -91,6 +107,7 @@ spec fn Game.is_barred(self, move: Move, reason: Refusal) -> Bool {
     :taken => move is :moor(_, _, _) and @sky.at(spot) is not none
     :nothing_there => move is not :moor(_, _, _) and @sky.at(spot) is none
     :no_door_to_turn => move is :turn_door(_) and @sky.at(spot)?.kind == Kind.dock
+    :already_hoisted => move is :hoist_sail(_) and @sky.at(spot)?.has_sail == true
     else => @coins + payment_for(@sky, move) < 0
   }
 }
@@ -104,13 +121,15 @@ pub fn Game.refusal(self, move: Move) -> Refusal? {
 
   if @outcome() != :playing { return :game_over }
   match move {
-    :moor(spot, _, _) | :turn_door(spot) | :salvage(spot) if not @sky.bands[spot.row].is_in_reach =>
-      :out_of_reach
+    :moor(spot, _, _) | :turn_door(spot) | :salvage(spot) | :hoist_sail(spot)
+      if not @sky.bands[spot.row].is_in_reach => :out_of_reach
     :moor(spot, _, _) if @sky.at(spot) is not none => :taken
     :moor(_, kind, _) if @coins < kind.cost => :too_poor
-    :turn_door(spot) | :salvage(spot) if @sky.at(spot) is none => :nothing_there
+    :turn_door(spot) | :salvage(spot) | :hoist_sail(spot) if @sky.at(spot) is none => :nothing_there
     :turn_door(spot) if @sky.at(spot)?.kind == Kind.dock => :no_door_to_turn
     :turn_door(_) if @coins < door_cost => :too_poor
+    :hoist_sail(spot) if @sky.at(spot)?.has_sail == true => :already_hoisted
+    :hoist_sail(_) if @coins < sail_cost => :too_poor
     else => none
   }
 }
@@ -132,7 +151,7 @@ pub fn Game.play(edit self, move: Move) {
   claim @goal == old @goal and @last_turn == old @last_turn
   claim if succeeds { @moves == old @moves + [move] }
 
-  // A new district has nothing in store, and one whose door is turned keeps all that it has.
+  // A new district has no goods or sail, and one whose door is turned keeps all that it has.
   claim if succeeds and move is :moor(spot, kind, facing) {
     @sky.at(spot) is some(moored) and moored == District { id: moored.id, kind, facing }
   }
@@ -145,6 +164,13 @@ pub fn Game.play(edit self, move: Move) {
   }
 
   claim if succeeds and move is :salvage(spot) { @sky.at(spot) is none }
+
+  // A sail is never paid for twice.
+  claim if succeeds and move is :hoist_sail(spot) {
+    (old @sky).at(spot) is some(was)
+      and not was.has_sail
+      and @sky.at(spot) == District { ..was, has_sail: true }
+  }
 
   // Only a turn can change a band that's out of reach.
   claim if move != :end_turn {
@@ -176,6 +202,11 @@ pub fn Game.play(edit self, move: Move) {
       district = @sky.at(spot) else panic("the move was checked")
       @sky.put(spot, none)
       @coins += salvage_value(district.kind)
+    }
+    :hoist_sail(spot) => {
+      district = @sky.at(spot) else panic("the move was checked")
+      @sky.put(spot, District { ..district, has_sail: true })
+      @coins -= sail_cost
     }
     :end_turn => {
       _ = @end_turn()

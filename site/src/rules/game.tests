@@ -1,4 +1,4 @@
-import ./sketch { lines_of, sketch, stock_up, stocks }
+import ./sketch { lines_of, sails, sketch, stock_up, stocks }
 
 const farm_spot = Spot { row: 0, column: 0 }
 
@@ -45,6 +45,34 @@ test "each refusal has its reason" {
   expect game.refusal(:salvage(empty)) == Refusal.nothing_there
   expect game.refusal(:salvage(far)) == Refusal.out_of_reach
   expect game.refusal(:moor(far.beside(1), :dock, :north)) == Refusal.out_of_reach
+}
+
+test "any kind of district can have one sail, for two coins" {
+  var game = game_on([each("F", "H", "D", "O")])
+  game.play(:hoist_sail(farm_spot))
+  expect game.play(:hoist_sail(farm_spot)) fails Refusal.already_hoisted
+  expect game.coins == 8 and sails(game.sky) == [(0, 0)]
+}
+
+test "a sail needs a district, a band that's in reach, and both coins" {
+  game = game_on(["F", "", "", "", "F"], coins: 2)
+  expect game.refusal(:hoist_sail(farm_spot)) is none
+  expect game.refusal(:hoist_sail(farm_spot.beside(1))) == Refusal.nothing_there
+  expect game.refusal(:hoist_sail(Spot { row: 4, column: 0 })) == Refusal.out_of_reach
+  expect game_on(["F"], coins: 1).refusal(:hoist_sail(farm_spot)) == Refusal.too_poor
+}
+
+test "a sail outlasts a turned door, a new neighbor and a turn, and salvage pays nothing for it" {
+  var game = game_on(["F"])
+  game.play(:hoist_sail(farm_spot))
+  game.play(:turn_door(farm_spot))
+  game.play(:moor(farm_spot.beside(1), :dock, :north))
+  game.play(:end_turn)
+  expect game.coins == 5 and sails(game.sky) == [(0, 1)]
+  game.play(:salvage(farm_spot.beside(1)))
+  expect game.coins == 7
+  game.play(:moor(farm_spot.beside(1), :farm, :north))
+  expect sails(game.sky).is_empty()
 }
 
 test "the last coin can be spent" {

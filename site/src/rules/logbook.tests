@@ -1,3 +1,4 @@
+import ./sketch { lines_of, sails, stocks }
 import ./sky { Spot }
 
 fn farm_at(column: Int) -> Move { :moor(Spot { row: 2, column }, :farm, :north) }
@@ -26,6 +27,21 @@ test "any game comes back from its save, and its last move can be taken back" (
   expect json.decode<Logbook>(json.encode(book)).game() == game
   book.take_back()
   expect book.game() == earlier
+}
+
+test "a save from before there were sails opens as it did" {
+  saved = `{"voyage":{"charter":"heavy_weather"},"seed":1,"moves":[[{"charter":"heavy_weather"},[`
+    + `{"moor":[{"row":1,"column":7},"farm","north"]},`
+    + `{"moor":[{"row":1,"column":8},"farm","north"]},`
+    + `{"moor":[{"row":1,"column":9},"farm","north"]},`
+    + `{"moor":[{"row":1,"column":10},"farm","north"]},`
+    + `{"turn_door":{"row":1,"column":8}},{"salvage":{"row":1,"column":10}},"end_turn"]]],`
+    + `"best_turns":[["first_harvest",14]],"most_stars":0}`
+  book = json.decode<Logbook>(saved)
+  game = book.game()
+  expect lines_of(game.sky)[1] == "......FfF..." and stocks(game.sky, :food) == [2, 2, 2]
+  expect game.coins == 9 and sails(game.sky).is_empty()
+  expect json.encode(book) == saved
 }
 
 test "a save that breaks a rule is played up to there" {

@@ -52,6 +52,16 @@ pub fn stock_up(edit drawn: Sky, row: Row, column: Column, good: Good, crates: I
   drawn.put(Spot { row, column }, found.with_more(good, crates))
 }
 
+pub fn hoist(edit drawn: Sky, row: Row, column: Column) {
+  found = drawn.at(Spot { row, column }) else panic("there's no district there")
+  drawn.put(Spot { row, column }, District { ..found, has_sail: true })
+}
+
+// The row and the column of each sail, in reading order.
+pub fn sails(drawn: Sky) -> List<(Int, Int)> {
+  all_spots().filter(it => drawn.at(it)?.has_sail == true).map(it => (Int(it.row), Int(it.column)))
+}
+
 // What each district has of a good, in reading order.
 pub fn stocks(drawn: Sky, good: Good) -> List<Int> {
   drawn.bands.flat_map(band => band.tiles.filter_map(tile => tile?.stock(good)))
