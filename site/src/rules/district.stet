@@ -63,6 +63,8 @@ pub fn District.with_more(self, good: Good, crates: Int) -> District {
 
 pub fn District.emptied(self) -> District { District { ..self, food: 0, lenses: 0 } }
 
+pub fn District.without_sail(self) -> District { District { ..self, has_sail: false } }
+
 // Every district has a door at each end. A dock also has one on both sides, and the others only on
 // the side that they face.
 pub fn District.has_door(self, side: Facing) -> Bool { @kind == :dock or @facing == side }

@@ -49,7 +49,7 @@ spec fn happens(report: Report, id: Int, happening: Happening) -> Bool {
 spec fn happens_at(report: Report, spot: Spot, happening: Happening) -> Bool {
   match happening {
     :thrown(toward, into) => into == report.blown.bands[spot.row].climate and any from: Spot {
-      report.slid.at(from) == report.blown.at(spot)
+      report.slid.at(from)?.without_sail() == report.blown.at(spot)
         and from.column == spot.column
         and from.row == spot.row + if toward == :north { 1 } else { -1 }
     }
@@ -122,8 +122,9 @@ fn happenings(report: Report, id: Int) -> List<Happening> {
 
 fn throws(report: Report, caught: Spot, spot: Spot) -> List<Happening> {
   proved require spot.column == caught.column and (spot.row - caught.row).abs() <= 1
+  proved require spot == caught or report.slid.at(caught)?.without_sail() == report.blown.at(spot)
   proved require every other: Spot {
-    (report.slid.at(other) == report.blown.at(spot)) == (other == caught)
+    (report.slid.at(other)?.id == report.blown.at(spot)?.id) == (other == caught)
   }
 
   claim every happening: Happening {

@@ -28,6 +28,7 @@ pub fn scattered(placed: [(Spot, District)]) -> Sky {
 }
 
 // A game in which about half of the tiles are taken, so that doors meet and the storm has work.
+// One district in five has a sail.
 pub fn busy_game(seed: Int) -> Game {
   var rng = random.new(seed)
   var setup = open_sky(seed)
@@ -40,6 +41,7 @@ pub fn busy_game(seed: Int) -> Game {
       facing: Facing.all[rng.below(2)],
       food: rng.below(capacity(kind, :food) + 1),
       lenses: rng.below(capacity(kind, :lenses) + 1),
+      has_sail: rng.chance(0.2),
     })
   }
 

@@ -1,5 +1,5 @@
 // The red storm, which throws small rafts from one band into the next.
-import ./district { Good }
+import ./district { District, Good }
 import ./sky {
   Band, Column, Row, Sky, Speed, Spot, column_count, east_of, have_same_weather, row_count,
 }
@@ -21,25 +21,39 @@ pub fn Storm.covers(self, column: Column) -> Bool {
   column == @column or column == east_of(@column, 1)
 }
 
-// A raft is a run of districts side by side, and a small one has one or two. This gives the two
-// ends of the small raft that's on this column, which are the same for a lone district.
-fn small_raft(band: Band, column: Column) -> (Column, Column)? {
-  if not band.is_taken(column) { return none }
-  west = if band.is_taken(east_of(column, -1)) { east_of(column, -1) } else { column }
-  east = if band.is_taken(east_of(column, 1)) { east_of(column, 1) } else { column }
-  if west != column and east != column { return none }
-  if band.is_taken(east_of(west, -1)) or band.is_taken(east_of(east, 1)) { return none }
-  (west, east)
+// A raft is a run of districts side by side, which may go right round the planet. This gives the
+// columns of the one that has a district on `column`.
+fn raft_on(band: Band, column: Column) -> List<Column> {
+  proved require band.is_taken(column)
+
+  var raft: List<Column> = [column], west = column, east = column
+  while raft.size < column_count {
+    decreases column_count - raft.size
+
+    if band.is_taken(east_of(west, -1)) {
+      west = east_of(west, -1)
+      raft.push(west)
+    } else if band.is_taken(east_of(east, 1)) {
+      east = east_of(east, 1)
+      raft.push(east)
+    } else {
+      break
+    }
+  }
+
+  raft
 }
 
 // Whether the storm throws what's on this column of `from` into `to`.
 fn Storm.throws(self, from: Band, to: Band, column: Column) -> Bool {
-  (west, east) = small_raft(from, column) else return false
-  (@covers(west) or @covers(east)) and not to.is_taken(west) and not to.is_taken(east)
+  if not from.is_taken(column) { return false }
+  raft = raft_on(from, column)
+  is_small = raft.size <= 2 or raft.any(it => from.tiles[it]?.has_sail == true)
+  is_small and raft.any(it => @covers(it)) and not raft.any(it => to.is_taken(it))
 }
 
-// The rule as a player would put it: these tiles are a whole raft, the storm touches it, and
-// there's room for all of it on the other side.
+// The rule as a player would put it: these one or two tiles are a whole raft, the storm touches it,
+// and there's room for all of it on the other side.
 spec fn is_due(storm: Storm, from: Band, to: Band, west: Column, east: Column) -> Bool {
   (east == west or east == east_of(west, 1))
     and from.tiles[west] is not none
@@ -51,10 +65,39 @@ spec fn is_due(storm: Storm, from: Band, to: Band, west: Column, east: Column) -
     and to.tiles[east] is none
 }
 
+// Going east from `west` as far as `east`, and round the edge if need be, takes in this column.
+spec fn is_between(west: Column, column: Column, east: Column) -> Bool {
+  if west <= east { west <= column <= east } else { west <= column or column <= east }
+}
+
+spec fn has_no_gap(band: Band, west: Column, east: Column) -> Bool {
+  every column: Column {
+    if is_between(west, column, east) { band.tiles[column] is not none }
+  }
+}
+
+spec fn share_a_raft(band: Band, a: Column, b: Column) -> Bool {
+  has_no_gap(band, a, b) or has_no_gap(band, b, a)
+}
+
+spec fn is_under_sail(band: Band, column: Column) -> Bool {
+  any it: Column {
+    share_a_raft(band, column, it) and band.tiles[it]?.has_sail == true
+  }
+}
+
+// This column's raft, however long, has a sail, is touched by the storm, and has room.
+spec fn is_due_under_sail(storm: Storm, from: Band, to: Band, column: Column) -> Bool {
+  is_under_sail(from, column)
+    and (any it: Column { share_a_raft(from, column, it) and storm.covers(it) })
+    and not (any it: Column { share_a_raft(from, column, it) and to.tiles[it] is not none })
+}
+
 spec fn is_thrown(storm: Storm, from: Band, to: Band, column: Column) -> Bool {
   is_due(storm, from, to, column, column)
     or is_due(storm, from, to, east_of(column, -1), column)
     or is_due(storm, from, to, column, east_of(column, 1))
+    or is_due_under_sail(storm, from, to, column)
 }
 
 // Whether the storm swaps this column's two tiles.
@@ -78,11 +121,15 @@ pub fn Storm.across(self, spot: Spot) -> Spot {
   spot
 }
 
+// What the storm leaves on a tile. Whatever it throws there has lost its sail, and nothing else.
+spec fn Storm.leaves(self, before: Sky, spot: Spot) -> District? {
+  if @across(spot) == spot or not @swaps(before, spot.column) { return before.at(spot) }
+  before.at(@across(spot)).map(it => District { ..it, has_sail: false })
+}
+
 // Every raft is judged by the sky as the storm found it, so no raft goes before another.
 pub fn Storm.blow(self, before: Sky) -> Sky {
-  claim every spot: Spot {
-    result.at(spot) == before.at(if @swaps(before, spot.column) { @across(spot) } else { spot })
-  }
+  claim every spot: Spot { result.at(spot) == @leaves(before, spot) }
 
   claim every good: Good { result.crates(good) == before.crates(good) }
   claim have_same_weather(result, before)
@@ -93,16 +140,14 @@ pub fn Storm.blow(self, before: Sky) -> Sky {
   var after = copy before
   for column in 0..column_count {
     invariant every spot: Spot {
-      after.at(spot) == before.at(
-        if spot.column < column and @swaps(before, spot.column) { @across(spot) } else { spot }
-      )
+      after.at(spot) == if spot.column < column { @leaves(before, spot) } else { before.at(spot) }
     }
 
     if not @swaps(before, column) { continue }
     upper = Spot { row: @row, column }
     lower = Spot { row: @row + 1, column }
-    after.put(upper, before.at(lower))
-    after.put(lower, before.at(upper))
+    after.put(upper, before.at(lower)?.without_sail())
+    after.put(lower, before.at(upper)?.without_sail())
   }
 
   after
@@ -119,13 +164,17 @@ pub proof fn does_no_harm(storm: Storm, before: Sky, spot: Spot) {
 
   // A district stays where it is, or else lands on a tile that was empty.
   claim after.at(spot) == before.at(spot)
-    or (before.at(other) is none and after.at(other) == before.at(spot) and after.at(spot) is none)
+    or (before.at(other) is none
+      and after.at(other) == before.at(spot)?.without_sail()
+      and after.at(spot) is none)
 
   // No raft is torn apart.
   claim if before.at(east) is not none { (after.at(spot) is none) == (after.at(east) is none) }
 
-  // A district with a neighbor at each end doesn't move, so a raft of three or more is safe.
-  claim if before.at(west) is not none and before.at(east) is not none {
+  // A district with a neighbor at each end doesn't move unless its raft has a sail, so any other
+  // raft of three or more is safe.
+  spec has_sail = is_under_sail(before.bands[spot.row], spot.column)
+  claim if before.at(west) is not none and before.at(east) is not none and not has_sail {
     after.at(spot) == before.at(spot)
   }
 
