@@ -179,6 +179,8 @@ aside :is(h2, h3, p, ol, dl) { margin: 0; text-wrap: wrap }
 .inspector header { display: flex; align-items: center; gap: 0.75rem }
 .inspector hgroup p { color: var(--dim); font-size: 0.82rem }
 .inspector hgroup .today { color: var(--violet) }
+.inspector .row { gap: 0.3rem }
+.inspector .row button { padding-inline: 0.4rem }
 .caution { color: var(--rose) }
 .events { display: grid; gap: 0.3rem; padding: 0; list-style: none; font-size: 0.85rem }
 .events :is(li, button) { display: flex; align-items: baseline; gap: 0.5rem }

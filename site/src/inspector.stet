@@ -4,7 +4,7 @@ import ./hand
 import ./outlook
 import ./rules/forecast { Event }
 import ./rules/district { District }
-import ./rules/game { Move, door_cost, salvage_value }
+import ./rules/game { Move, door_cost, sail_cost, salvage_value }
 import ./rules/sky { Spot }
 import ./session
 import ./tray { Portrait }
@@ -61,6 +61,7 @@ view Card(id: Int) {
   if not is_new and session.is_playing and session.game.sky.bands[today.row].is_in_reach {
     <Changes district={district} spot={today}/>
   }
+  <Sail id={id} today={today}/>
   if district.kind.needs is some(needed) and needed != climate {
     <p class="caution">"It's idle in a {climate.label} band. It needs a {needed.label} one."</p>
   }
@@ -83,6 +84,19 @@ view Card(id: Int) {
 view Today(spot: Spot) {
   if session.is_looking_ahead {
     <p class="today">"Today's tile is {wording.place(spot)}."</p>
+  }
+}
+
+// Today's sail may be gone by the turn that's in view.
+view Sail(id: Int, today: Spot) {
+  if session.game.sky.at(today)?.has_sail == true {
+    <p class="sail">
+      if outlook.future.throws(id, session.turn_in_view).first() is some(first) {
+        "It has a sail today, which a throw uses up on turn {first.turn}."
+      } else {
+        "It has a sail, good for one throw of its raft."
+      }
+    </p>
   }
 }
 
@@ -156,7 +170,22 @@ view Changes(district: District, spot: Spot) {
       label="Salvage (+{salvage_value(district.kind)})"
       tip="Gives back {salvage_value(district.kind).with_noun("coin", "coins")}. Its goods are lost."
     />
+    // It stays once there's a sail, so that it keeps the focus and nothing slides under the
+    // pointer.
+    <button
+      class="small"
+      data-tip="Costs {sail_cost} coins. The storm will throw its raft once, however long it is."
+      aria-disabled={session.game.sky.at(spot)?.has_sail == true}
+      on.click={hoist_sail(district.id, spot)}
+    >
+      "Hoist sail (−{sail_cost})"
+    </button>
   </div>
+}
+
+// A sail can take the district from under the cursor in the view, so the side panel follows it.
+fn hoist_sail(id: Int, today: Spot) {
+  if session.attempt(:hoist_sail(today)) { hand.pick(id) }
 }
 
 view Change(move: Move, label: Str, tip: Str) {

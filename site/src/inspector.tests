@@ -107,5 +107,5 @@ test "a double click on a line doesn't land on a button that makes a move" {
     expect not button.overlaps(line)
   }
 
-  expect tab.count(css(".inspector .row button")) == 2
+  expect tab.count(css(".inspector .row button")) == 3
 }

@@ -69,9 +69,13 @@ pub fn stores(district: District) -> List<Text> {
     .map(good => "{district.stock(good)} of {capacity(district.kind, good)} {good.label}")
 }
 
+fn district_in(district: District, spot: Spot) -> Text {
+  "{district.kind.label}{if district.has_sail { " with a sail" } else { "" }} in {place(spot)}"
+}
+
 // The whole picture, for someone who can't see it.
 pub fn sky(shown: Sky) -> Text {
-  districts = all_spots().filter_map(spot => "{(try shown.at(spot)).kind.label} in {place(spot)}.")
+  districts = all_spots().filter_map(spot => "{district_in(try shown.at(spot), spot)}.")
   if districts.is_empty() { "An empty sky." } else { districts.join(" ") }
 }
 
@@ -81,7 +85,7 @@ pub fn later_sky(shown: Game, shipments: [Shipment]) -> Text {
     district = try shown.sky.at(spot)
     stock =
       Good.all.map(good => Load { good, crates: district.stock(good) }).filter(it => it.crates > 0)
-    "{district.kind.label} in {place(spot)}{loads(", with ", stock)}."
+    "{district_in(district, spot)}{loads(", with ", stock)}."
   })
 
   trips = shipments.map(it => "Crossing from {place(it.from)} to {place(it.to)}: {load(it.load)}.")
