@@ -1,8 +1,8 @@
 // Hoisting a sail, and the throw that it buys.
-import test_tabs { BrowserTab, css }
+import test_tabs { BrowserTab, css, wait }
 import ./player {
-  banner, choose_voyage, click_tile, described_sky, figures, load, look_later, open_game,
-  pass_turns, point,
+  banner, choose_voyage, click_tile, color_of_tile, described_sky, figures, load, look_later,
+  open_game, pass_turns, point,
 }
 import ./rules/district { Facing, Kind }
 import ./rules/game { Move }
@@ -185,4 +185,23 @@ test "the card's three buttons share a line, and hoisting a sail moves none of t
   expect before.size == 3 and before.all(it => it.y == before[0].y)
   tab.click(hoist)
   expect tab.bounding_boxes(css(".inspector .row button")) == before
+}
+
+// The tiles of the farms' stretch of a band that are pink at both the head and the foot of a sail.
+fn drawn_sails(tab: BrowserTab, row: Int) -> List<Int> {
+  wait(1s)
+  [6, 7, 8, 9].filter(column => [(21.0, -28.0), (28.0, -11.0)].all(((right, down)) => {
+    color = color_of_tile(tab, row, column, right: right, down: down)
+    color.r > 220 and color.g < 90 and color.b > 150
+  }))
+}
+
+test "a sail is drawn until it's used up, on a phone too" {
+  tab = open_with_farms()
+  (width, height) = each((360, 740), (1200, 800))
+  tab.resize(width, height)
+  hoist_on(tab, 1, 9)
+  expect drawn_sails(tab, 1) == [9]
+  look_later(tab, 1)
+  expect drawn_sails(tab, 1).is_empty() and drawn_sails(tab, 2).is_empty()
 }

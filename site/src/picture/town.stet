@@ -32,6 +32,7 @@ pub fn draw_piece(pen: Pen, piece: Piece, seconds: F64, opacity: F64 = 1.0) {
     pen.translate(0, 0.9 * (1.3 * seconds + 0.7 * column + 2.0 * piece.row).sin())
     oval(pen, "rgb(20 14 44 / 0.22)", 0.0, deck + 24.0, 30.0, 5.0)
     draw_building(pen, piece.district.kind, if piece.is_idle { 0.0 } else { seconds })
+    if piece.district.has_sail { draw_sail(pen) }
     draw_stores(pen, piece.district)
     if piece.is_idle { draw_idle_sign(pen) }
     pen.restore()
@@ -62,6 +63,25 @@ fn draw_doors(pen: Pen, piece: Piece) {
     rod(pen, color, 4.0, 0.0, 0.0, 0.0, 0.85 * edge)
     shape(pen, color, [(-4.0, 0.8 * edge), (4.0, 0.8 * edge), (12.0, edge), (-12.0, edge)])
   }
+}
+
+// On a phone it's only a few pixels wide, so it has a color that nothing else has, and a rim that
+// shows against any band. It keeps clear of the door, the stores and the idle sign.
+fn draw_sail(pen: Pen) {
+  rod(pen, ink, 3.0, 11.0, deck, 14.0, -46.0)
+  pen.begin_path()
+  pen.move_to(15, -44)
+  pen.quadratic_curve_to(39, -30, 38, -1)
+  pen.quadratic_curve_to(25, -5, 12, -1)
+  pen.close_path()
+  for (color, thickness) in [(ink, 6.5), (cream, 3.5)] {
+    pen.stroke_style = color
+    pen.line_width = thickness
+    pen.stroke()
+  }
+
+  pen.fill_style = "#ff2bb8"
+  pen.fill()
 }
 
 fn draw_stores(pen: Pen, district: District) {
