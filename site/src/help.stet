@@ -3,6 +3,7 @@ import widgets/dialog
 import widgets/shortcuts
 import ./keys
 import ./rules/district { Kind }
+import ./rules/game { sail_cost }
 import ./tray { Portrait }
 import ./wording
 
@@ -27,7 +28,7 @@ pub view Help(on.close) {
       </li>
       <li>
         <strong>"The storm blows. "</strong>
-        "Districts side by side make a raft. If a raft of one or two stops on any of the storm's four tiles, it's thrown into the storm's other band, so long as there's room for all of it."
+        "Districts side by side make a raft. If a raft of one or two, or one with a sail, stops on any of the storm's four tiles, it's thrown into the storm's other band, so long as there's room for all of it."
       </li>
       <li>
         <strong>"Goods cross. "</strong>
@@ -41,12 +42,19 @@ pub view Help(on.close) {
     <p>
       "There's no luck in it. Point at a tile, or tap it once, to see what would come of mooring there. Click, tap again or press Enter to moor."
     </p>
+    <h3>"Sails"</h3>
+    <p>
+      "A raft of three or more is too heavy for the storm, but you can buy it one throw. Pick any of its districts while it's in reach, and hoist a sail for {sail_cost} coins. When any part of the raft stops on the storm, it's thrown in one piece, if there's room."
+    </p>
+    <p>
+      "A throw uses up every sail on the raft, even a raft of one or two. Until then a sail stays with its district, which can have only one. It can't be taken down, and salvage gives nothing back for it."
+    </p>
     <h3>"Looking ahead"</h3>
     <p>
       "Choose a turn on the timeline, or step with [ and ], to see the sky as it would be if you only passed. Stars on the timeline are the turns that would chart one, and the two bars are the limits for gold and silver. A tag on a door is what crosses between bands on that turn. Looking is free, and changes nothing."
     </p>
     <p>
-      "You can build from there. Point at a tile, and the district is moored today, with today's coins, on the tile that its band will carry there. The side panel warns you if the storm would throw it on the way. Pick a district to turn it or salvage it today, or choose a line of its forecast to see that turn."
+      "You can build from there. Point at a tile, and the district is moored today, with today's coins, on the tile that its band will carry there. The side panel warns you if the storm would throw it on the way. Pick a district to turn it, salvage it or hoist its sail today, or choose a line of its forecast to see that turn."
     </p>
     <p>"Back to now returns to today, and so does Escape when nothing is aimed at or picked."</p>
     <h3 class="wide-only">"Keys"</h3>

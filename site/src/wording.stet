@@ -12,7 +12,7 @@ pub table brief(charter: Charter) -> Str {
   :first_harvest => "These homes grind lenses for the observatory, but they're hungry. Moor a farm in the sunlit band, with its door north. Then let the turns pass."
   :two_doors     => "Food comes from the north, and lenses must go south. A home has one door, but a dock has two, and neighbors on a raft share."
   :ferry         => "A squall lies between the homes and the sunlight. Nothing works there but a dock, which can carry food across."
-  :heavy_weather => "Build a town from nothing. The storm throws any raft of one or two into the next band, but three together are too heavy for it."
+  :heavy_weather => "Build a town from nothing. The storm throws any raft of one or two into the next band, but three together are too heavy without a sail."
   :long_throw    => "The clear band is out of reach. Moor an observatory where the storm will throw it there, and mind that it isn't thrown back too soon."
   :far_fields    => "The only sunlight is out of reach, and this storm drifts east. Have it throw your farms there. Rafts that land side by side join up."
   :great_survey  => "An empty planet, a wandering storm, and a clear band far beyond the squall. Use all that you've learned."
