@@ -268,3 +268,25 @@ pub fn Game.end_turn(edit self) -> Report {
   @moves.push(:end_turn)
   Report { before, slid, blown, traded, storm: @storm, crossings, work: done }
 }
+
+// A turn takes a district's sail just when it throws that district, and never gives it one.
+pub proof fn sail_serves_one_throw(game: Game, spot: Spot, was: District) {
+  require game.outcome() == :playing and game.sky.at(spot) == was
+
+  spec after = game.next_turn().0.sky
+  claim after.find(was.id) is some(now)
+    and after.at(now)?.has_sail == (was.has_sail and now.row == spot.row)
+
+  spec report = game.next_turn().1
+  spec slid = spot.beside(game.sky.bands[spot.row].speed)
+  spec landed = if report.storm.swaps(report.slid, slid.column) {
+    report.storm.across(slid)
+  } else {
+    slid
+  }
+
+  prove report.slid.at(slid) == was
+  prove report.blown.at(landed) == if landed == slid { was } else { was.without_sail() }
+  prove after.at(landed)?.id == was.id
+  prove after.find(was.id) == landed
+}

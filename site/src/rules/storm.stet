@@ -25,9 +25,14 @@ pub fn Storm.covers(self, column: Column) -> Bool {
 // columns of the one that has a district on `column`.
 fn raft_on(band: Band, column: Column) -> List<Column> {
   proved require band.is_taken(column)
+  claim every other: Column { result.has(other) == share_a_raft(band, column, other) }
+  claim (result.size <= 2) == not is_among_three(band, column)
 
   var raft: List<Column> = [column], west = column, east = column
   while raft.size < column_count {
+    invariant raft.size == east - west + 1 + (if west <= east { 0 } else { column_count })
+    invariant is_between(west, column, east) and has_no_gap(band, west, east)
+    invariant every other: Column { raft.has(other) == is_between(west, other, east) }
     decreases column_count - raft.size
 
     if band.is_taken(east_of(west, -1)) {
@@ -46,6 +51,8 @@ fn raft_on(band: Band, column: Column) -> List<Column> {
 
 // Whether the storm throws what's on this column of `from` into `to`.
 fn Storm.throws(self, from: Band, to: Band, column: Column) -> Bool {
+  claim result == is_thrown(self, from, to, column)
+
   if not from.is_taken(column) { return false }
   raft = raft_on(from, column)
   is_small = raft.size <= 2 or raft.any(it => from.tiles[it]?.has_sail == true)
@@ -71,7 +78,7 @@ spec fn is_between(west: Column, column: Column, east: Column) -> Bool {
 }
 
 spec fn has_no_gap(band: Band, west: Column, east: Column) -> Bool {
-  every column: Column {
+  every column in 0..column_count {
     if is_between(west, column, east) { band.tiles[column] is not none }
   }
 }
@@ -80,8 +87,15 @@ spec fn share_a_raft(band: Band, a: Column, b: Column) -> Bool {
   has_no_gap(band, a, b) or has_no_gap(band, b, a)
 }
 
+// This column is one of three in a row that are all taken.
+spec fn is_among_three(band: Band, column: Column) -> Bool {
+  has_no_gap(band, east_of(column, -2), column)
+    or has_no_gap(band, east_of(column, -1), east_of(column, 1))
+    or has_no_gap(band, column, east_of(column, 2))
+}
+
 spec fn is_under_sail(band: Band, column: Column) -> Bool {
-  any it: Column {
+  any it in 0..column_count {
     share_a_raft(band, column, it) and band.tiles[it]?.has_sail == true
   }
 }
@@ -89,15 +103,20 @@ spec fn is_under_sail(band: Band, column: Column) -> Bool {
 // This column's raft, however long, has a sail, is touched by the storm, and has room.
 spec fn is_due_under_sail(storm: Storm, from: Band, to: Band, column: Column) -> Bool {
   is_under_sail(from, column)
-    and (any it: Column { share_a_raft(from, column, it) and storm.covers(it) })
-    and not (any it: Column { share_a_raft(from, column, it) and to.tiles[it] is not none })
+    and (any it in 0..column_count { share_a_raft(from, column, it) and storm.covers(it) })
+    and not (any it in 0..column_count {
+      share_a_raft(from, column, it) and to.tiles[it] is not none
+    })
 }
 
-spec fn is_thrown(storm: Storm, from: Band, to: Band, column: Column) -> Bool {
+spec fn is_due_by_size(storm: Storm, from: Band, to: Band, column: Column) -> Bool {
   is_due(storm, from, to, column, column)
     or is_due(storm, from, to, east_of(column, -1), column)
     or is_due(storm, from, to, column, east_of(column, 1))
-    or is_due_under_sail(storm, from, to, column)
+}
+
+spec fn is_thrown(storm: Storm, from: Band, to: Band, column: Column) -> Bool {
+  is_due_by_size(storm, from, to, column) or is_due_under_sail(storm, from, to, column)
 }
 
 // Whether the storm swaps this column's two tiles.
@@ -121,7 +140,7 @@ pub fn Storm.across(self, spot: Spot) -> Spot {
   spot
 }
 
-// What the storm leaves on a tile. Whatever it throws there has lost its sail, and nothing else.
+// What the storm leaves on a tile. A district that it throws there loses only its sail.
 spec fn Storm.leaves(self, before: Sky, spot: Spot) -> District? {
   if @across(spot) == spot or not @swaps(before, spot.column) { return before.at(spot) }
   before.at(@across(spot)).map(it => District { ..it, has_sail: false })
@@ -178,7 +197,33 @@ pub proof fn does_no_harm(storm: Storm, before: Sky, spot: Spot) {
     after.at(spot) == before.at(spot)
   }
 
-  if before.at(east) is not none { leaves_if_swapped(storm, before, east) }
+  leaves_if_thrown(storm, before, spot)
+  if before.at(east) is not none {
+    leaves_if_thrown(storm, before, east)
+    neighbors_go_together(storm, before.bands[spot.row], before.bands[other.row], spot.column)
+  }
+}
+
+proof fn neighbors_go_together(storm: Storm, from: Band, to: Band, west: Column) {
+  spec east = east_of(west, 1)
+
+  require from.is_taken(west) and from.is_taken(east)
+
+  claim is_thrown(storm, from, to, west) == is_thrown(storm, from, to, east)
+
+  prove every it in 0..column_count { share_a_raft(from, west, it) == share_a_raft(from, east, it) }
+}
+
+// In a band with no sails, only a raft of one or two is thrown, and no district is changed.
+pub proof fn blows_plainly_without_sails(storm: Storm, before: Sky, spot: Spot) {
+  require every tile in before.bands[spot.row].tiles { tile?.has_sail != true }
+  require before.at(spot) is not none
+
+  spec other = storm.across(spot)
+  spec goes = is_due_by_size(storm, before.bands[spot.row], before.bands[other.row], spot.column)
+  claim storm.blow(before).at(if goes { other } else { spot }) == before.at(spot)
+
+  leaves_if_thrown(storm, before, spot)
 }
 
 // The storm neither loses a district nor brings a new one.
@@ -192,8 +237,8 @@ pub proof fn keeps_everyone(storm: Storm, before: Sky, id: Int) {
   }
 }
 
-proof fn leaves_if_swapped(storm: Storm, before: Sky, spot: Spot) {
+proof fn leaves_if_thrown(storm: Storm, before: Sky, spot: Spot) {
   require before.at(spot) is not none
   claim (storm.blow(before).at(spot) is none)
-    == (storm.across(spot) != spot and storm.swaps(before, spot.column))
+    == is_thrown(storm, before.bands[spot.row], before.bands[storm.across(spot).row], spot.column)
 }
