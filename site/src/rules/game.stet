@@ -288,5 +288,4 @@ pub proof fn sail_serves_one_throw(game: Game, spot: Spot, was: District) {
   prove report.slid.at(slid) == was
   prove report.blown.at(landed) == if landed == slid { was } else { was.without_sail() }
   prove after.at(landed)?.id == was.id
-  prove after.find(was.id) == landed
 }

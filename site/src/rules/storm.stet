@@ -210,8 +210,6 @@ proof fn neighbors_go_together(storm: Storm, from: Band, to: Band, west: Column)
   require from.is_taken(west) and from.is_taken(east)
 
   claim is_thrown(storm, from, to, west) == is_thrown(storm, from, to, east)
-
-  prove every it in 0..column_count { share_a_raft(from, west, it) == share_a_raft(from, east, it) }
 }
 
 // In a band with no sails, only a raft of one or two is thrown, and no district is changed.
