@@ -2,14 +2,12 @@
 import json
 import test_tabs { BrowserTab, css, open_blank_tab, wait }
 import ./player {
-  banner, board, choose_voyage, click_tile, color_of_tile, described_sky, figures, load, look_later,
-  open_game, pass_turns, point, tap_tile, with_farm,
+  banner, board, card, choose_voyage, click_tile, color_of_tile, described_sky, figures, load,
+  look_later, open_game, pass_turns, point, tap_tile, with_farm,
 }
 import ./rules/logbook { Logbook }
 
 with test_tabs
-
-fn card(tab: BrowserTab) -> List<Text> { tab.texts(css(".inspector :is(h3, p)")) }
 
 test "a farm that's aimed at a later turn is moored today, where its band will carry it there" {
   tab = open_game()

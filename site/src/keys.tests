@@ -1,11 +1,7 @@
-import test_tabs { BrowserTab, css }
-import ./player { board, described_sky, figures, open_game }
+import test_tabs { css }
+import ./player { board, described_sky, figures, open_game, press_all }
 
 with test_tabs
-
-fn press_all(tab: BrowserTab, keys: Str) {
-  for key in keys.words() { tab.press(key) }
-}
 
 test "the game can be played from the keyboard" {
   tab = open_game()

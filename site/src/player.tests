@@ -19,6 +19,10 @@ pub fn load(tab: BrowserTab, book: Logbook) {
   tab.store(:local, "sliding-clouds", json.encode(book))
 }
 
+pub fn saved_book(tab: BrowserTab) -> Logbook {
+  json.decode<Logbook>(tab.stored(:local, "sliding-clouds") else "")
+}
+
 pub fn board() -> Text { css(".board > canvas") }
 
 // Where a tile's middle is on the screen's canvas, once it's moved by some of the picture's units.
@@ -39,10 +43,15 @@ pub fn point(tab: BrowserTab, row: Int, column: Int) {
   tab.point_at(board(), x, y)
 }
 
-pub fn click_tile(tab: BrowserTab, row: Int, column: Int) {
-  point(tab, row, column)
+// Clicks without moving the mouse.
+pub fn click_here(tab: BrowserTab) {
   tab.pointer_down()
   tab.pointer_up()
+}
+
+pub fn click_tile(tab: BrowserTab, row: Int, column: Int) {
+  point(tab, row, column)
+  click_here(tab)
 }
 
 pub fn tap_tile(tab: BrowserTab, row: Int, column: Int) {
@@ -69,11 +78,17 @@ pub fn pass_turns(tab: BrowserTab, count: Int) {
 // The stars, the coins and the turn.
 pub fn figures(tab: BrowserTab) -> List<Text> { tab.texts(css(".figures dd")) }
 
+pub fn card(tab: BrowserTab) -> List<Text> { tab.texts(css(".inspector :is(h3, p)")) }
+
 pub fn described_sky(tab: BrowserTab) -> Text { tab.name_of(board()) }
 
 pub fn choose_voyage(tab: BrowserTab, title: Str) {
   tab.click("Charters")
   tab.click(css(".charters strong", text: title))
+}
+
+pub fn press_all(tab: BrowserTab, keys: Str) {
+  for key in keys.words() { tab.press(key) }
 }
 
 pub fn look_later(tab: BrowserTab, turns: Int) {

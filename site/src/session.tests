@@ -1,6 +1,8 @@
 import json
 import test_tabs { BrowserTab, css, wait }
-import ./player { choose_voyage, click_tile, described_sky, figures, load, open_game, pass_turns }
+import ./player {
+  choose_voyage, click_tile, described_sky, figures, load, open_game, pass_turns, saved_book,
+}
 import ./rules/sky { Spot }
 
 with test_tabs
@@ -125,10 +127,6 @@ test "nothing panics, whatever is clicked" {
 // A browser tells a tab of another's save a moment late. This saves `newer` without telling it.
 fn save_unheard(tab: BrowserTab, newer: Logbook) {
   tab.store(:local, "sliding-clouds", json.encode(newer), is_heard: false)
-}
-
-fn saved_book(tab: BrowserTab) -> Logbook {
-  json.decode<Logbook>(tab.stored(:local, "sliding-clouds") else "")
 }
 
 test "a tab that hasn't yet heard of another's move doesn't undo or overwrite it" {
