@@ -1,6 +1,16 @@
 // A click moors where the card and the outlook say.
+import random
 import test_tabs { BrowserTab, css, wait }
-import ./player { board, card, choose_voyage, click_here, described_sky, figures, open_game, point }
+import ./picture/layout { Point, spot_at }
+import ./player {
+  board, card, choose_voyage, click_here, described_sky, figures, load, look_later, open_game,
+  pixel_of, point, saved_book,
+}
+import ./rules/future { Future }
+import ./rules/game { Move }
+import ./rules/logbook { Logbook }
+import ./rules/sky { Spot, all_spots }
+import ./wording
 
 with test_tabs
 
@@ -45,4 +55,106 @@ test "once the arrow keys have moved the aim, a click only brings it back, and a
   expect card(tab)[..2] == ["New farm", "In band 3, tile 9, door north"] and figures(tab)[1] == "4"
   click_here(tab)
   expect described_sky(tab).contains("Farm in band 3, tile 9.") and figures(tab)[1] == "0"
+}
+
+// What may come between pointing and clicking.
+type Upset = nothing | wheel | page_down | arrow | arrow_and_wheel | resize
+
+// The wheel scrolls a long forecast to its end first.
+fn scroll_page(tab: BrowserTab, pixels: F64) {
+  was = tab.bounding_box(board())
+  for _ in 0..8 {
+    if tab.bounding_box(board()) == was { turn_wheel(tab, pixels) }
+  }
+
+  expect tab.bounding_box(board()) != was
+}
+
+// The tile in view that's under a point of the window.
+fn tile_under(tab: BrowserTab, mouse: Point) -> Spot? {
+  box = tab.bounding_box(board())
+  scale = layout.width / box.width
+  spot_at(Point { x: (mouse.x - box.x) * scale, y: (mouse.y - box.y) * scale })
+}
+
+// Today's tile, if the card describes a new farm.
+fn promised_tile(tab: BrowserTab) -> Spot? {
+  lines = card(tab)
+  if lines[0] != "New farm" { return none }
+  today = lines.first_where(it => it.starts_with("Today's tile")) else lines[1]
+  all_spots().first_where(
+    spot => today.contains("{wording.place(spot)}.") or today.contains("{wording.place(spot)},")
+  )
+}
+
+// The mouse is always within a pixel of a tile's edge, on one side or the other.
+test "whatever comes between pointing and clicking, a click moors what the card says or nothing" {
+  set_time_limit(180s)
+  (turn, pixel_ratio) = each((0, 2.0), (5, 1.25))
+  tab = open_game()
+  tab.resize(1281, 551, pixel_ratio: pixel_ratio)
+  book = Logbook { voyage: :open_sky }
+  load(tab, book)
+  look_later(tab, turn)
+  future = Future(book.game())
+  var rng = random.new(turn)
+  for round in 0..3 * Upset.all.size {
+    upset = Upset.all[round % Upset.all.size]
+    tab.resize(1281, 551, pixel_ratio: pixel_ratio)
+    if tab.bounding_box(css(".game")).y < 0.0 { scroll_page(tab, -500.0) }
+    (edge, y) = pixel_of(tab, rng.below(5), 1 + rng.below(10), right: 40.0)
+    x = edge + (if rng.chance(0.5) { 0.1 } else { -0.1 })
+    box = tab.bounding_box(board())
+    tab.point_at(board(), x, y)
+    if upset is :arrow | :arrow_and_wheel {
+      tab.press(if rng.chance(0.5) { "left" } else { "right" })
+    }
+
+    match upset {
+      :wheel | :arrow_and_wheel => scroll_page(tab, 100.0)
+      :page_down => tab.press("pagedown")
+      :resize => tab.resize(1181, 551, pixel_ratio: pixel_ratio)
+      :nothing | :arrow => {}
+    }
+
+    pointed = Point { x: box.x + x, y: box.y + y }
+    berth = tile_under(tab, pointed).map(spot => future.berth(turn, spot))
+    if upset is not :arrow | :resize { expect promised_tile(tab) == berth }
+    spot = berth else continue
+    if promised_tile(tab) != spot {
+      click_here(tab)
+      expect figures(tab)[1] == "24" and promised_tile(tab) == spot
+    }
+
+    foretold = outlook(tab).replace("With this farm", "As things stand")
+    click_here(tab)
+    expect saved_book(tab).game().moves == [Move.moor(spot, :farm, :north)]
+    expect outlook(tab) == foretold
+    tab.press("z")
+  }
+}
+
+test "the aim goes when the board is scrolled from under the mouse, and comes back with it" {
+  tab = open_game()
+  tab.resize(1280, 551)
+  point(tab, 4, 1)
+  expect card(tab)[0] == "Open cloud"
+  scroll_page(tab, 100.0)
+  expect card(tab)[0] == "Moor a farm"
+  tab.press("home")
+  wait(500ms)
+  expect card(tab)[..2] == ["Open cloud", "In band 5, tile 2"]
+}
+
+test "an aim that the keys have outlasts a scroll by Tab, with the mouse left on the board" {
+  tab = open_game()
+  tab.resize(1280, 440)
+  point(tab, 1, 1)
+  tab.press("left")
+  was = tab.bounding_box(board())
+  tab.press("tab")
+  tab.press("tab")
+  wait(500ms)
+  expect tab.bounding_box(board()) != was
+  expect card(tab)[..2] == ["New farm", "In band 2, tile 1, door north"]
 }
