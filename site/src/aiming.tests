@@ -158,3 +158,13 @@ test "an aim that the keys have outlasts a scroll by Tab, with the mouse left on
   expect tab.bounding_box(board()) != was
   expect card(tab)[..2] == ["New farm", "In band 2, tile 1, door north"]
 }
+
+test "in a later turn's view, a double click brings the aim from the keys and moors once" {
+  tab = open_game()
+  choose_voyage(tab, "Heavy Weather")
+  look_later(tab, 1)
+  point(tab, 3, 1)
+  tab.press("left")
+  tab.double_click(board())
+  expect figures(tab)[1] == "20" and described_sky(tab).contains("Farm in band 4, tile 2.")
+}

@@ -4,9 +4,11 @@ import widgets/dialog
 import widgets/toasts
 import widgets/tooltips
 import ./board { Board }
+import ./hand
 import ./help { Help }
 import ./inspector { Inspector }
 import ./keys
+import ./mouse
 import ./panel { Figures, Outlook, TurnButtons }
 import ./rules/logbook { Logbook }
 import ./session
@@ -29,7 +31,13 @@ fn show(chosen: Sheet) {
 }
 
 view Page() {
-  <div class="game dark" on.keydown={keys.hear(event)}>
+  <div
+    class="game dark"
+    on.keydown={keys.hear(event)}
+    on.pointermove={mouse.track(event)}
+    on.pointerleave={mouse.lose_track()}
+    on.wheel={hand.stop_steering()}
+  >
     <header class="masthead">
       <h1>"Towns on Sliding Clouds"</h1>
       <button class="ghost" aria-label="Charters" on.click={show(:charters)}>

@@ -14,8 +14,15 @@ fn point_under(event: PointerEvent) -> Point {
   Point { x: event.x * layout.width / event.width, y: event.y * layout.height / event.height }
 }
 
+// Where the mouse's button was let go. The click that follows is rounded to a whole pixel, which
+// may be in the next tile.
+var release: Point? = none
+
+// Whether the mouse's last click on a tile only brought the aim there.
+var has_only_aimed = false
+
 fn click(event: PointerEvent) {
-  point = point_under(event)
+  point = @release.take() else point_under(event)
   spot = spot_at(point) else return hand.let_go()
 
   // While a turn is played back, a district may be drawn over a tile that it has already left.
@@ -24,7 +31,7 @@ fn click(event: PointerEvent) {
   if session.is_looking_ahead { return click_ahead(event, spot, drawn) }
   if drawn is some(id) and id != session.game.sky.at(spot)?.id { return hand.pick(id) }
 
-  if event.touch { hand.tap(spot) } else { hand.press(spot) }
+  if event.touch { hand.tap(spot) } else { press_with_mouse(spot) }
 }
 
 // A new district can change where the others are drawn, and even which turn is shown.
@@ -35,12 +42,27 @@ fn click_ahead(event: PointerEvent, spot: Spot, drawn: Int?) {
   }
 
   // So the second half of a double click could pay for another, on a different tile.
-  if event.touch { hand.tap(spot) } else if event.click_count < 2 { hand.press(spot) }
+  if event.touch {
+    hand.tap(spot)
+  } else if event.click_count < 2 or @has_only_aimed {
+    press_with_mouse(spot)
+  }
+}
+
+// Nothing is moored on one tile while the side panel tells of another.
+fn press_with_mouse(spot: Spot) {
+  @has_only_aimed = hand.is_aimed_away_from(spot) and session.in_view.sky.at(spot) is none
+  hand.hover(spot)
+  if not @has_only_aimed { hand.press(spot) }
 }
 
 // The mouse can't go to the side panel without losing its aim, so its wheel works from here.
 fn turn_wheel(event: PointerEvent) {
-  if not event.ctrl and scroll_card(event.dy) { event.prevent_default() }
+  if event.ctrl or not scroll_card(event.dy) { return }
+  event.prevent_default()
+
+  // The page hasn't moved, so an aim that the keys have stays theirs.
+  event.stop_propagation()
 }
 
 fn press_at_cursor() {
@@ -70,8 +92,9 @@ pub view Board() {
         }
       }
       on.mount={await animate(element)}
-      on.pointermove={if not event.touch { hand.aim(spot_at(point_under(event))) }}
-      on.pointerleave={if not event.touch { hand.aim(none) }}
+      on.pointermove={if not event.touch { hand.hover(spot_at(point_under(event))) }}
+      on.pointerleave={if not event.touch { hand.hover(none) }}
+      on.pointerup={if not event.touch { @release = point_under(event) }}
       on.keydown.enter={press_at_cursor()}
       on.keydown.space.prevent={press_at_cursor()}
       on.click={click(event)}

@@ -12,6 +12,9 @@ pub var facing = Facing.north
 pub var cursor: Spot? = none
 pub var selected: Int? = none
 
+// Whether the arrow keys or a pick have taken the aim from the mouse, since that was last used.
+pub var is_steered = false
+
 // The tile in view that the side panel describes.
 pub live subject: Spot? = @cursor else selected_spot()
 
@@ -61,14 +64,27 @@ pub fn face(side: Facing) { @facing = side }
 
 pub fn aim(spot: Spot?) { @cursor = spot }
 
+pub fn stop_steering() { @is_steered = false }
+
+pub fn hover(spot: Spot?) {
+  stop_steering()
+  aim(spot)
+}
+
+// Whether the side panel has been turned to something other than this tile.
+pub fn is_aimed_away_from(spot: Spot) -> Bool {
+  if @cursor is some(aimed) { aimed != spot } else { @is_steered }
+}
+
 // The first step only shows the cursor. It wraps as the bands do, but stops at the poles.
 pub fn step(rows: Int, columns: Int) {
+  @is_steered = true
   from = @subject else return aim(Spot { row: row_count / 2, column: column_count / 2 })
   aim(Spot { ..from.beside(columns), row: (from.row + rows).clamp(0, row_count - 1) })
 }
 
 pub fn let_go() {
-  @cursor = none
+  hover(none)
   @selected = none
 }
 
@@ -88,6 +104,7 @@ pub fn press(spot: Spot) {
 
 // Selects a district wherever it is, and has the side panel follow it.
 pub fn pick(id: Int) {
+  @is_steered = true
   @cursor = none
   @selected = id
 }
