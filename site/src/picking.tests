@@ -1,9 +1,16 @@
 // The card keeps to the district that was chosen, and its buttons change no other.
+import random
 import test_tabs { BrowserTab, css }
-import ./player { card, described_sky, figures, load, look_later, open_game, press_all, with_farm }
-import ./rules/game { Move }
+import ./player {
+  card, click_tile, described_sky, figures, load, look_later, open_game, point, press_all,
+  saved_book, with_farm,
+}
+import ./rules/district { Kind }
+import ./rules/future { Future }
+import ./rules/game { Game, Move }
 import ./rules/logbook { Logbook }
-import ./rules/sky { Spot }
+import ./rules/sky { Spot, all_spots }
+import ./wording
 
 with test_tabs
 
@@ -60,4 +67,92 @@ test "a district that's picked with the keys is followed through a turn" {
   expect card(tab)[..2] == ["Farm", "In band 2, tile 1, door north"]
   tab.click(salvage)
   expect figures(tab)[1] == "17" and described_sky(tab) == "Home in band 2, tile 2."
+}
+
+// Farms and homes that slide onto each other's tiles, and that the storm throws. Each `first`
+// gives the same town, with other ids.
+fn town(first: Int) -> Logbook {
+  plan: List<(Int, Int, Kind)> = [(1, 6, :farm), (2, 4, :home), (1, 8, :farm), (1, 9, :farm)]
+  var book = Logbook { voyage: :charter(:heavy_weather) }
+  book.moves[book.voyage] = (plan[first..] + plan[..first]).map(
+    ((row, column, kind)) => Move.moor(Spot { row, column }, kind, :north)
+  )
+  book
+}
+
+fn game_in_view(tab: BrowserTab) -> Game {
+  turn = tab.value("Turn in view").to_int() else panic("a slider holds a number")
+  Future(saved_book(tab).game()).on(turn)
+}
+
+type Way = enter | arrows | hover | click
+
+fn show_card(tab: BrowserTab, way: Way, spot: Spot) {
+  match way {
+    :hover => point(tab, spot.row, spot.column)
+    :click => click_tile(tab, spot.row, spot.column)
+    :enter | :arrows => {
+      tab.press("left")
+      for _ in 0..(spot.row - 2).abs() {
+        tab.press(if spot.row < 2 { "up" } else { "down" })
+      }
+
+      for _ in 0..(spot.column - 6).abs() {
+        tab.press(if spot.column < 6 { "left" } else { "right" })
+      }
+
+      if way == :enter { tab.press("enter") }
+    }
+  }
+}
+
+test "however a card is shown, and whatever follows, its buttons change that district or none" {
+  set_time_limit(180s)
+  way = each(Way.enter, :arrows, :hover, :click)
+  tab = open_game()
+  var rng = random.new(Int(way))
+  for round in 0..9 {
+    load(tab, town(0))
+    press_all(tab, "escape escape")
+    look_later(tab, rng.below(2))
+    id = rng.below(4)
+    show_card(tab, way, game_in_view(tab).sky.find(id) else panic("the town has four districts"))
+    button = [turn_door, salvage, "Hoist sail (−2)"][round % 3]
+    tab.focus(button)
+
+    // Once the card has left the district, there's nothing that Enter may change.
+    var is_on_card = true
+    for _ in 0..4 {
+      match rng.below(9) {
+        0 | 1 => tab.press("n")
+        2 | 3 => tab.press("]")
+        4 => tab.press("[")
+        5 => tab.press("z")
+        6 => {
+          sky = game_in_view(tab).sky
+          other = all_spots().first_where(it => sky.at(it) is some(d) and d.id != id) else continue
+          point(tab, other.row, other.column)
+          is_on_card = false
+        }
+        7 => {
+          load(tab, town(1))
+          is_on_card = false
+        }
+        else => {}
+      }
+
+      before = saved_book(tab).game()
+      var expected = copy before
+      if is_on_card and before.sky.find(id) is some(today) {
+        shown = game_in_view(tab).sky.find(id) else panic("no turn loses a district")
+        expect card(tab)[1].starts_with("In {wording.place(shown)},")
+        move = [Move.turn_door(today), :salvage(today), :hoist_sail(today)][round % 3]
+        expected = before.tried(move) else before
+      }
+
+      tab.press("enter")
+      expect saved_book(tab).game().moves == expected.moves
+      if expected.sky.find(id) is none { is_on_card = false }
+    }
+  }
 }
