@@ -66,7 +66,7 @@ fn turn_wheel(event: PointerEvent) {
 }
 
 fn press_at_cursor() {
-  if hand.cursor is some(spot) { hand.press(spot) }
+  if hand.cursor is some(spot) { hand.press_and_follow(spot) }
 }
 
 // The button goes once it's pressed, so the focus needs somewhere to go.

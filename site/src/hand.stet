@@ -1,16 +1,36 @@
 // What the player is about to moor, and what they're pointing at.
 import ./rules/district { Facing, Kind }
 import ./rules/game { Game, Move, Refusal }
+import ./rules/logbook { Voyage }
 import ./rules/sky { Spot, all_spots, column_count, row_count }
 import ./session
 
 pub var kind = Kind.farm
 pub var facing = Facing.north
 
-// The cursor stays on its tile as the bands slide. The selection is an id, so it follows a
-// district.
+// An id is the number of the move that moored a district, so another tab's game may have the same
+// one. This tells them apart, by the moves up to that one.
+pub data Identity { id: Int, voyage: Voyage, seed: Int, moves: List<Move> }
+
+pub fn identify(id: Int) -> Identity {
+  moves = session.game.moves
+  Identity {
+    id,
+    voyage: session.book.voyage,
+    seed: session.book.seed,
+    moves: moves[..(id + 1).clamp(0, moves.size)],
+  }
+}
+
+// The cursor stays on its tile as the bands slide, but the selection follows a district.
 pub var cursor: Spot? = none
-pub var selected: Int? = none
+var selection: Identity? = none
+
+pub live selected: Int? = if @selection is some(it) and it == identify(it.id) {
+  it.id
+} else {
+  none
+}
 
 // Whether the arrow keys or a pick have taken the aim from the mouse, since that was last used.
 pub var is_steered = false
@@ -85,18 +105,18 @@ pub fn step(rows: Int, columns: Int) {
 
 pub fn let_go() {
   hover(none)
-  @selected = none
+  @selection = none
 }
 
 // Selects the district that's on a tile in the view, or else moors one today that will get there.
 pub fn press(spot: Spot) {
   today = berth_for(spot) else {
-    @selected = session.in_view.sky.at(spot)?.id
+    @selection = session.in_view.sky.at(spot).map(it => identify(it.id))
     return
   }
 
   if not session.attempt(:moor(today, @kind, @facing)) { return }
-  @selected = session.game.sky.at(today)?.id
+  @selection = session.game.sky.at(today).map(it => identify(it.id))
 
   // The storm or a win may have put it somewhere else in the view, and the side panel follows it.
   if @selected is not none and selected_spot() != spot { @cursor = none }
@@ -106,14 +126,19 @@ pub fn press(spot: Spot) {
 pub fn pick(id: Int) {
   @is_steered = true
   @cursor = none
-  @selected = id
+  @selection = identify(id)
+}
+
+// Only a mouse stays over its tile. After any other press, the side panel follows the district.
+pub fn press_and_follow(spot: Spot) {
+  press(spot)
+  if session.in_view.sky.at(spot) is not none and @selected is some(id) { pick(id) }
 }
 
 // A finger can't hover, so its first tap on an empty tile only aims.
 pub fn tap(spot: Spot) {
   if session.in_view.sky.at(spot) is none and @cursor != spot { return aim(spot) }
-  press(spot)
-  if session.in_view.sky.at(spot) is not none { @cursor = none }
+  press_and_follow(spot)
 }
 
 // This turns the door of the district that's about to be moored, which is free.

@@ -21,7 +21,8 @@ pub fn scroll_card(pixels: F64) -> Bool {
 pub view Inspector() {
   <section class="inspector" aria-label="Inspector" aria-live="polite" tabindex="0">
     if hand.subject_id is some(id) {
-      <Card id={id}/>
+      // Each district has its own buttons, so one that has the focus can't pass to another.
+      <Card id={id} key={hand.identify(id)}/>
     } else if (hand.cursor, hand.berth, hand.objection) is (some(spot), some(berth), some(reason)) {
       <hgroup><h3>"Open cloud"</h3><p>"In {wording.place(spot)}"</p><Today spot={berth}/></hgroup>
       <p class="caution">{session.explain(:moor(berth, hand.kind, hand.facing), reason)}</p>
@@ -78,7 +79,7 @@ view Card(id: Int) {
       "Moor it here for {district.kind.cost} coins"
     </button>
   }
-  if session.is_playing { <Events/> }
+  if session.is_playing { <Events id={id}/> }
 }
 
 view Today(spot: Spot) {
@@ -115,7 +116,7 @@ view Detours(id: Int) {
   }
 }
 
-view Events() {
+view Events(id: Int) {
   live turns = min(forecast.horizon, outlook.ending.turn - session.game.turn)
 
   if outlook.events.is_empty() {
@@ -130,7 +131,8 @@ view Events() {
             <button
               class="plain"
               aria-current={session.game.turn + coming.in_turns == session.chosen_turn}
-              on.click={look_in(coming.in_turns)}
+              on.focus={hand.pick(id)}
+              on.click={look_in(id, coming.in_turns)}
             >
               <Line coming={coming}/>
             </button>
@@ -151,21 +153,23 @@ view Line(coming: Event) {
 }
 
 // The cursor would stay on its tile, so the district is picked to keep its card on show.
-fn look_in(turns: Int) {
-  if hand.subject_id is some(id) { hand.pick(id) }
+fn look_in(id: Int, turns: Int) {
+  hand.pick(id)
   session.look_at(session.game.turn + turns)
 }
 
 view Changes(district: District, spot: Spot) {
-  <div class="row">
+  <div class="row" on.focusin={hand.pick(district.id)}>
     if district.kind != :dock {
       <Change
+        id={district.id}
         move={:turn_door(spot)}
         label="Turn door (−{door_cost})"
         tip="Costs {door_cost.with_noun("coin", "coins")}"
       />
     }
     <Change
+      id={district.id}
       move={:salvage(spot)}
       label="Salvage (+{salvage_value(district.kind)})"
       tip="Gives back {salvage_value(district.kind).with_noun("coin", "coins")}. Its goods are lost."
@@ -176,18 +180,19 @@ view Changes(district: District, spot: Spot) {
       class="small"
       data-tip="Costs {sail_cost} coins. The storm will throw its raft once, however long it is."
       aria-disabled={session.game.sky.at(spot)?.has_sail == true}
-      on.click={hoist_sail(district.id, spot)}
+      on.click={change(district.id, :hoist_sail(spot))}
     >
       "Hoist sail (−{sail_cost})"
     </button>
   </div>
 }
 
-// A sail can take the district from under the cursor in the view, so the side panel follows it.
-fn hoist_sail(id: Int, today: Spot) {
-  if session.attempt(:hoist_sail(today)) { hand.pick(id) }
+// A move can take the district from under the cursor in the view, so the side panel follows it.
+fn change(id: Int, move: Move) {
+  hand.pick(id)
+  _ = session.attempt(move)
 }
 
-view Change(move: Move, label: Str, tip: Str) {
-  <button class="small" data-tip={tip} on.click={_ = session.attempt(move)}>{label}</button>
+view Change(id: Int, move: Move, label: Str, tip: Str) {
+  <button class="small" data-tip={tip} on.click={change(id, move)}>{label}</button>
 }

@@ -2,8 +2,8 @@
 import random
 import test_tabs { BrowserTab, css }
 import ./player {
-  card, click_tile, described_sky, figures, load, look_later, open_game, point, press_all,
-  saved_book, with_farm,
+  card, click_here, click_tile, described_sky, figures, load, look_later, open_game, point,
+  press_all, saved_book, with_farm,
 }
 import ./rules/district { Kind }
 import ./rules/future { Future }
@@ -155,4 +155,39 @@ test "however a card is shown, and whatever follows, its buttons change that dis
       if expected.sky.find(id) is none { is_on_card = false }
     }
   }
+}
+
+test "what Enter moors is followed through a throw, and the arrow keys go on from there" {
+  tab = open_game()
+  load(tab, Logbook { voyage: :charter(:heavy_weather) })
+  press_all(tab, "left up enter n")
+  expect card(tab)[..2] == ["Farm", "In band 3, tile 6, door north"]
+  tab.press("right")
+  expect card(tab)[..2] == ["New farm", "In band 3, tile 7, door north"]
+
+  // An aim stays on its tile as the bands slide.
+  press_all(tab, "down n")
+  expect card(tab)[..2] == ["New farm", "In band 4, tile 7, door north"]
+}
+
+test "once the keys have picked a district, a click on an empty tile only brings the aim there" {
+  tab = open_with_farm_and_home(Spot { row: 1, column: 1 }, Spot { row: 1, column: 2 })
+  point(tab, 1, 3)
+  press_all(tab, "left enter")
+  click_here(tab)
+  expect card(tab)[..2] == ["New farm", "In band 2, tile 4, door north"] and figures(tab)[1] == "15"
+
+  // With nothing aimed at or picked, there's no other tile for it to mean.
+  tab.press("escape")
+  click_here(tab)
+  expect figures(tab)[1] == "11"
+}
+
+test "a pick outlasts another tab's turn, but not its change of charter" {
+  (first, second) = (open_game(), open_game())
+  press_all(first, "left up enter")
+  second.press("n")
+  expect card(first)[..2] == ["Home", "In band 2, tile 6, door south"]
+  load(second, with_farm(:ferry, 4, 0))
+  expect card(first)[0] == "Moor a farm"
 }
