@@ -1,5 +1,6 @@
-import test_tabs { css }
-import ./player { board, described_sky, figures, open_game, press_all }
+import test_tabs { BrowserTab, css }
+import ./player { board, described_sky, figures, load, open_game, press_all, with_farm }
+import ./rules/game { Move }
 
 with test_tabs
 
@@ -49,4 +50,28 @@ test "the help explains looking ahead, and lists its keys" {
   tab = open_game()
   tab.click("How to play")
   expect tab.is_visible("Looking ahead") and tab.has_text(css(".help .shortcuts"), "Look later")
+}
+
+fn open_on_turn_13() -> BrowserTab {
+  tab = open_game()
+  var book = with_farm(:first_harvest, 2, 8)
+  book.moves.get_or_insert(book.voyage, []).extend(List.filled(13, Move.end_turn))
+  load(tab, book)
+  tab
+}
+
+fn hold(tab: BrowserTab, key: Str, repeats: Int) {
+  tab.key_down(key)
+  for _ in 0..repeats { tab.key_repeat(key) }
+  tab.key_up(key)
+}
+
+test "holding z takes back one move, and pressing it again takes back another" {
+  tab = open_on_turn_13()
+  hold(tab, "z", 20)
+  expect figures(tab)[2] == "12 / 30"
+  tab.reload()
+  expect figures(tab)[2] == "12 / 30"
+  tab.press("z")
+  expect figures(tab)[2] == "11 / 30"
 }
