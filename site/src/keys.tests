@@ -1,5 +1,5 @@
 import test_tabs { BrowserTab, css }
-import ./player { board, described_sky, figures, load, open_game, press_all, with_farm }
+import ./player { board, described_sky, figures, load, open_game, press_all, saved_book, with_farm }
 import ./rules/game { Move }
 
 with test_tabs
@@ -74,4 +74,27 @@ test "holding z takes back one move, and pressing it again takes back another" {
   expect figures(tab)[2] == "12 / 30"
   tab.press("z")
   expect figures(tab)[2] == "11 / 30"
+}
+
+test "no key that's held takes back more than one move, even with the focus on Undo" {
+  set_time_limit(120s)
+  tab = open_on_turn_13()
+  book = saved_book(tab)
+  kept = book.game().moves[..13]
+  for target in [board(), "Undo"] {
+    for key in commands.map(it => Text(it.keys)) + ["enter", "space"] {
+      load(tab, book)
+      tab.focus(target)
+      hold(tab, key, 2)
+      expect saved_book(tab).game().moves.starts_with(kept)
+      tab.press("escape")
+    }
+  }
+}
+
+test "the other keys repeat" {
+  tab = open_game()
+  for key in ["n", "]", "right"] { hold(tab, key, 2) }
+  expect figures(tab)[2] == "3 / 30" and tab.is_visible("Looking ahead to turn 6")
+  expect tab.is_visible("In band 3, tile 9, door north")
 }
