@@ -52,7 +52,9 @@ pub fn hear(key: KeyEvent) {
     }
     :next_turn => session.end_turn()
     :run => session.toggle_running()
-    :undo => session.undo()
+
+    // There's no Redo, so a key that's held mustn't take back the whole game.
+    :undo => if not key.repeat { session.undo() }
     :look(turns) => session.look_at(session.turn_in_view + turns)
   }
 }
