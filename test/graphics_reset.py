@@ -147,7 +147,35 @@ def turns_after_a_reset_look_as_a_reload_draws_them(tab):
     expect_same(pictures, tab.pictures())
 
 
-TESTS = [turns_after_a_reset_look_as_a_reload_draws_them]
+def every_canvas_and_every_word_outlast_one_reset_after_another(tab):
+    tab.press("]", "]", "ArrowLeft", "ArrowUp", "Enter")
+    tab.run("document.querySelector('[aria-label=\"How to play\"]').click()")
+    tab.wait_for("!!document.querySelector('.help canvas')")
+    read_state = "[document.body.innerText, JSON.stringify(localStorage)]"
+    pictures, state = tab.pictures(), tab.run(read_state)
+    assert "Looking ahead to turn 2" in state[0] and "In band 2, tile 7, door south" in state[0]
+    for _ in range(2):
+        tab.lose_graphics()
+        tab.wait_for_graphics()
+        expect_same(tab.pictures(), pictures)
+        assert tab.run(read_state) == state
+
+
+def what_is_first_drawn_while_the_graphics_are_gone_comes_right(tab):
+    tab.lose_graphics()
+    tab.press("n", "2")
+    tab.wait_for_graphics()
+    pictures = tab.pictures()
+    tab.reload()
+    tab.press("2")
+    expect_same(pictures, tab.pictures())
+
+
+TESTS = [
+    turns_after_a_reset_look_as_a_reload_draws_them,
+    every_canvas_and_every_word_outlast_one_reset_after_another,
+    what_is_first_drawn_while_the_graphics_are_gone_comes_right,
+]
 
 
 class QuietHandler(http.server.SimpleHTTPRequestHandler):
