@@ -102,7 +102,10 @@ pub fn animate(canvas: HTMLCanvasElement) {
   loop {
     now = await Window.next_frame()
     fit(pen)
-    if clouds.sharpness < sharpness_for(canvas) { clouds = Clouds(sharpness_for(canvas)) }
+    if clouds.sharpness < sharpness_for(canvas) or clouds.are_wiped() {
+      clouds = Clouds(sharpness_for(canvas))
+    }
+
     draw(pen, edit clouds, if wants_stillness() { 0.0 } else { now / 1000.0 })
   }
 }

@@ -14,8 +14,14 @@ pub view Portrait(kind: Kind) {
     height="144"
     aria-hidden="true"
     key={kind}
-    on.mount={paint_portrait(element, kind)}
+    on.mount={keep_painted(element, kind)}
   ></canvas>
+}
+
+// A reset of the browser's graphics wipes the canvas.
+fn keep_painted(canvas: HTMLCanvasElement, kind: Kind) {
+  paint_portrait(canvas, kind)
+  canvas.on_contextrestored(_ => paint_portrait(canvas, kind))
 }
 
 fn paint_portrait(canvas: HTMLCanvasElement, kind: Kind) {

@@ -24,8 +24,14 @@ pub fn new_sheet(width: F64, height: F64, sharpness: F64) -> Pen {
   sheet.height = (height * sharpness).to_int_clamped(1, 8192)
   pen = sheet.get_context("2d") else panic("this browser has no 2D canvas")
   pen.scale(sharpness, sharpness)
+
+  // This is only a mark, for `is_wiped`.
+  pen.text_align = :center
   pen
 }
+
+// A reset of the browser's graphics wipes a sheet, and puts its pen's settings back as well.
+pub fn is_wiped(sheet: HTMLCanvasElement) -> Bool { sheet.get_context("2d")?.text_align != :center }
 
 pub fn disc(pen: Pen, color: Str, x: F64, y: F64, radius: F64) {
   oval(pen, color, x, y, radius, radius)

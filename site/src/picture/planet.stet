@@ -6,7 +6,7 @@ import ./layout {
   Point, band_height, bands_top, bands_width, height, margin, place, sag, tile_width, width,
 }
 import ./marbling { bleed, paint_storm, paint_strip, storm_radius, strip_height }
-import ./pen { Pen, glow, new_sheet, trace_path }
+import ./pen { Pen, glow, is_wiped, new_sheet, trace_path }
 
 // The bands are laid out flat, from a little above the first, and then bent.
 const flat_top: F64 = bands_top - bleed
@@ -27,6 +27,13 @@ data Still { image: HTMLCanvasElement, climates: List<Climate>, shifts: List<F64
 
 pub fn Clouds.new(sharpness: F64) -> Clouds {
   Clouds { sharpness, flat: new_sheet(width, flat_height, sharpness), storm: paint_storm() }
+}
+
+pub fn Clouds.are_wiped(self) -> Bool {
+  is_wiped(@flat.canvas)
+    or is_wiped(@storm)
+    or @strips.any((_, strip) => is_wiped(strip))
+    or @still is some(still) and is_wiped(still.image)
 }
 
 // `turns` is how long the bands have been sliding, and may be partway through a turn.
