@@ -1,7 +1,9 @@
 // What the player is told of a damaged save, and what's kept of it.
 import json
 import test_tabs { BrowserTab, css }
-import ./player { figures, load, open_game, pass_turns, with_farm }
+import ./player {
+  choose_voyage, click_tile, figures, load, open_game, pass_turns, saved_book, with_farm,
+}
 import ./rules/game { Move }
 import ./rules/logbook { Logbook }
 import ./rules/sky { Spot }
@@ -42,4 +44,84 @@ test "a save with a refused move says where it stopped, and the next move keeps 
   pass_turns(tab, 1)
   expect figures(tab)[2] == "2 / 30" and notices(tab).is_empty()
   expect kept_text(tab) == json.encode(book)
+}
+
+test "whatever the page was doing when the save was damaged, the next move does as it says" {
+  past = each("nothing", "a turn", "a fresh start and a turn")
+  tab = open_game()
+  if past == "a fresh start and a turn" {
+    tab.store(:local, "sliding-clouds", "older garbage")
+    tab.reload()
+  }
+
+  turns = if past == "nothing" { 0 } else { 1 }
+  pass_turns(tab, turns)
+  expect notices(tab).is_empty()
+  tab.store(:local, "sliding-clouds", "garbage")
+  expect notices(tab) == [going_on]
+  pass_turns(tab, 1)
+  expect saved_book(tab).game().turn == turns + 1
+  expect notices(tab).is_empty() and kept_text(tab) == "garbage"
+}
+
+// An open sky that stops on this turn, beside a sound game and a medal.
+fn damaged_book(turn: Int) -> Logbook {
+  var book = with_farm(:first_harvest, 2, 8)
+  book.best_turns[:ferry] = 16
+  book.voyage = :open_sky
+  book.moves[:open_sky] = List.filled(turn, Move.end_turn) + [refused, :end_turn]
+  book
+}
+
+type Change = turn | mooring | undo | start_over | new_planet
+
+fn make(tab: BrowserTab, change: Change) {
+  match change {
+    :turn => pass_turns(tab, 1)
+    :mooring => click_tile(tab, 0, 0)
+    :undo => tab.click("Undo")
+    :start_over => for step in ["Start over", "Clear my moves"] { tab.click(step) }
+    :new_planet => for step in ["New planet", "Leave it"] { tab.click(step) }
+  }
+}
+
+test "however a game that was cut short is changed, it says so until then, and nothing is lost" {
+  set_time_limit(120s)
+  is_full = each(false, true)
+  tab = open_game()
+  for index, change in Change.all {
+    book = damaged_book(1 + index)
+    text = json.encode(book)
+    load(tab, book)
+    choose_voyage(tab, "First Harvest")
+    expect notices(tab).is_empty()
+    choose_voyage(tab, "Open Sky")
+    tab.reload()
+    expect notices(tab) == [stopped_on(1 + index)]
+
+    tab.set_storage_full(is_full)
+    make(tab, change)
+    expect notices(tab).is_empty()
+    expect (if is_full { tab.stored(:local, "sliding-clouds") } else { kept_text(tab) }) == text
+
+    tab.set_storage_full(false)
+    pass_turns(tab, 1)
+    saved = saved_book(tab)
+    expect kept_text(tab) == text
+    expect saved.game().turn == [index + 3, index + 2, index + 1, 1, 1][index]
+    expect saved.best_turns == book.best_turns
+    expect saved.moves.get(:charter(:first_harvest)) == book.moves.get(:charter(:first_harvest))
+  }
+}
+
+test "a tab that hasn't heard of the save's mending doesn't replace the text that was kept" {
+  tab = open_game()
+  var book = damaged_book(1)
+  load(tab, book)
+  text = json.encode(book)
+  book.moves[:open_sky] = List.filled(5, Move.end_turn)
+  tab.store(:local, "sliding-clouds.unread", text, is_heard: false)
+  tab.store(:local, "sliding-clouds", json.encode(book), is_heard: false)
+  pass_turns(tab, 1)
+  expect figures(tab)[2] == "5 / 40" and saved_book(tab) == book and kept_text(tab) == text
 }
