@@ -19,7 +19,12 @@ fn stopped_on(turn: Int) -> Text {
 
 fn notices(tab: BrowserTab) -> List<Text> { tab.texts(css(".brief [role=alert]")) }
 
-fn kept_text(tab: BrowserTab) -> Text? { tab.stored(:local, "sliding-clouds.unread") }
+// The texts that have been set aside, oldest first.
+fn kept_texts(tab: BrowserTab) -> List<Text> {
+  ["", ".2", ".3", ".4", ".5", ".6"].filter_map(
+    it => tab.stored(:local, "sliding-clouds.unread{it}")
+  )
+}
 
 // No charter has anything to salvage there.
 const refused = Move.salvage(Spot { row: 2, column: 0 })
@@ -43,7 +48,7 @@ test "a save with a refused move says where it stopped, and the next move keeps 
   expect figures(tab)[2] == "1 / 30" and notices(tab) == [stopped_on(1)]
   pass_turns(tab, 1)
   expect figures(tab)[2] == "2 / 30" and notices(tab).is_empty()
-  expect kept_text(tab) == json.encode(book)
+  expect tab.stored(:local, "sliding-clouds.unread") == json.encode(book)
 }
 
 test "whatever the page was doing when the save was damaged, the next move does as it says" {
@@ -61,7 +66,7 @@ test "whatever the page was doing when the save was damaged, the next move does 
   expect notices(tab) == [going_on]
   pass_turns(tab, 1)
   expect saved_book(tab).game().turn == turns + 1
-  expect notices(tab).is_empty() and kept_text(tab) == "garbage"
+  expect notices(tab).is_empty() and kept_texts(tab).last() == "garbage"
 }
 
 // An open sky that stops on this turn, beside a sound game and a medal.
@@ -89,9 +94,10 @@ test "however a game that was cut short is changed, it says so until then, and n
   set_time_limit(120s)
   is_full = each(false, true)
   tab = open_game()
+  var texts = List<Text>()
   for index, change in Change.all {
     book = damaged_book(1 + index)
-    text = json.encode(book)
+    texts.push(json.encode(book))
     load(tab, book)
     choose_voyage(tab, "First Harvest")
     expect notices(tab).is_empty()
@@ -102,12 +108,12 @@ test "however a game that was cut short is changed, it says so until then, and n
     tab.set_storage_full(is_full)
     make(tab, change)
     expect notices(tab).is_empty()
-    expect (if is_full { tab.stored(:local, "sliding-clouds") } else { kept_text(tab) }) == text
+    expect if is_full { saved_book(tab) == book } else { kept_texts(tab) == texts }
 
     tab.set_storage_full(false)
     pass_turns(tab, 1)
     saved = saved_book(tab)
-    expect kept_text(tab) == text
+    expect kept_texts(tab) == texts
     expect saved.game().turn == [index + 3, index + 2, index + 1, 1, 1][index]
     expect saved.best_turns == book.best_turns
     expect saved.moves.get(:charter(:first_harvest)) == book.moves.get(:charter(:first_harvest))
@@ -123,5 +129,18 @@ test "a tab that hasn't heard of the save's mending doesn't replace the text tha
   tab.store(:local, "sliding-clouds.unread", text, is_heard: false)
   tab.store(:local, "sliding-clouds", json.encode(book), is_heard: false)
   pass_turns(tab, 1)
-  expect figures(tab)[2] == "5 / 40" and saved_book(tab) == book and kept_text(tab) == text
+  expect figures(tab)[2] == "5 / 40" and saved_book(tab) == book and kept_texts(tab)[0] == text
+}
+
+test "play that there's no room to save outlasts a change of charter, but not another tab's save" {
+  tab = open_game()
+  load(tab, damaged_book(1))
+  tab.set_storage_full(true)
+  pass_turns(tab, 2)
+  expect tab.has_text(css(".toasts"), "Your changes couldn't be saved on this device.")
+  for title in ["First Harvest", "Open Sky"] { choose_voyage(tab, title) }
+  expect figures(tab)[2] == "3 / 40"
+  tab.set_storage_full(false)
+  load(tab, with_farm(:ferry, 4, 0))
+  expect figures(tab)[2] == "0 / 35"
 }

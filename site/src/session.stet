@@ -12,12 +12,28 @@ import ./wording
 
 pub data Playback { report: Report, began: MonotonicTime }
 
-live saved = storage.slot("sliding-clouds", Logbook {}, on.outside_change: start_afresh())
+const save_key = "sliding-clouds"
 
-pub live book: Logbook = @saved.value
-pub live is_save_unreadable: Bool = @saved.is_unreadable
+live saved = storage.slot(save_key, Logbook {}, on.outside_change: take_up_save())
+
+// Play that isn't saved, since it would erase a damaged save that there's no room to keep.
+var held_back: Logbook? = none
+
+pub live book: Logbook = @held_back else @saved.value
 pub live game: Game = @book.game()
+pub live is_cut_short: Bool = @book.is_cut_short(@game)
 pub live is_playing = @game.outcome() == :playing
+
+pub live is_save_unreadable: Bool = @saved.is_unreadable
+
+// If it was, the page goes on with the game that it has. Otherwise it has started afresh.
+pub var was_save_readable = false
+
+task note_readable_save {
+  run while not @is_save_unreadable
+
+  @was_save_readable = true
+}
 
 // A turn takes effect at once, and its playback is only for show. So it's safe to cut short.
 pub var playback: Playback? = none
@@ -66,15 +82,43 @@ fn start_afresh() {
   come_back()
 }
 
+fn take_up_save() {
+  @held_back = none
+  start_afresh()
+}
+
 // A tab hears of another's save a moment late. A change that was meant for the game on show is
 // dropped if that's no longer the one that's saved, and the newer one is shown in its place.
 fn change_shown(change: pure fn(edit Logbook)) -> Bool {
-  shown = copy @book
+  last_saved = copy @saved.value
+  var next = copy @book
+  change(edit next)
+  if (@is_cut_short or @held_back is not none) and not keep_old_text() {
+    if @held_back is none { toasts.show("Your changes couldn't be saved on this device.", kind: :warning) }
+    @held_back = next
+    return true
+  }
+
+  @held_back = none
   @saved.change(it => {
-    is_current = it == shown
-    if is_current { change(edit it) }
+    is_current = it == last_saved
+    if is_current { it = copy next }
     is_current
   })
+}
+
+// Keeps it as the slot keeps a save that it can't read, beside any that were kept before. Returns
+// false if there's no room.
+fn keep_old_text() -> Bool {
+  text = Storage.get(:local, save_key) else return true
+  var key = "{save_key}.unread", count = 1
+  while Storage.get(:local, key) is some(kept) {
+    if kept == text { return true }
+    count += 1
+    key = "{save_key}.unread.{count}"
+  }
+
+  Storage.set(:local, key, text)
 }
 
 pub fn explain(move: Move, refusal: Refusal) -> Text {
@@ -161,6 +205,7 @@ pub fn start_over() {
 pub fn set_out(voyage: Voyage) {
   start_afresh()
   @saved.change(it => it.voyage = voyage)
+  if edit @held_back is some(unsaved) { unsaved.voyage = voyage }
 }
 
 // Returns false if the player stays on this one.

@@ -20,7 +20,16 @@ pub view Brief() {
   <section class="brief" aria-label="Your task">
     if session.is_save_unreadable {
       <p class="caution unreadable" role="alert">
-        "Your saved games and medals couldn't be read, so this is a fresh start."
+        if session.was_save_readable {
+          "Your save can't be read. Your next move will replace it with the game on show. If you've played in another tab, reload first."
+        } else {
+          "Your saved games and medals couldn't be read, so this is a fresh start."
+        }
+      </p>
+    }
+    if session.is_cut_short {
+      <p class="caution" role="alert">
+        "The rest of this game couldn't be replayed, so it stopped on turn {session.game.turn}."
       </p>
     }
     match session.book.voyage {

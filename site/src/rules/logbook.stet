@@ -60,6 +60,13 @@ pub fn Logbook.game(self) -> Game {
   game
 }
 
+// Whether some saved moves couldn't be replayed. It's given `game()`, which is slow to work out.
+pub fn Logbook.is_cut_short(self, game: Game) -> Bool {
+  claim if game == @game() { result == (replayed(@start(), @moves.get(@voyage) else []) is none) }
+
+  game.moves.size < (@moves.get(@voyage)?.size else 0)
+}
+
 spec fn keeps_other_games(was: Logbook, now: Logbook) -> Bool {
   (now.voyage, now.seed) == (was.voyage, was.seed) and every voyage: Voyage {
     voyage == now.voyage or now.moves.get(voyage) == was.moves.get(voyage)
