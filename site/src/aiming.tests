@@ -4,7 +4,7 @@ import test_tabs { BrowserTab, css, wait }
 import ./picture/layout { Point, spot_at }
 import ./player {
   board, card, choose_voyage, click_here, described_sky, figures, load, look_later, open_game,
-  pixel_of, point, saved_book,
+  pixel_of, tap_tile, point, saved_book,
 }
 import ./rules/future { Future }
 import ./rules/game { Move }
@@ -167,4 +167,12 @@ test "in a later turn's view, a double click brings the aim from the keys and mo
   tab.press("left")
   tab.double_click(board())
   expect figures(tab)[1] == "20" and described_sky(tab).contains("Farm in band 4, tile 2.")
+}
+
+test "a tap that follows a right click goes by where the finger is" {
+  tab = open_game()
+  point(tab, 2, 8)
+  tab.right_click(board())
+  tap_tile(tab, 2, 3)
+  expect card(tab)[..2] == ["New farm", "In band 3, tile 4, door south"] and figures(tab)[1] == "4"
 }

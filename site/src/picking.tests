@@ -2,7 +2,7 @@
 import random
 import test_tabs { BrowserTab, css }
 import ./player {
-  card, click_here, click_tile, described_sky, figures, load, look_later, open_game, point,
+  board, card, click_here, click_tile, described_sky, figures, load, look_later, open_game, point,
   press_all, saved_book, with_farm,
 }
 import ./rules/district { Kind }
@@ -174,6 +174,7 @@ test "once the keys have picked a district, a click on an empty tile only brings
   tab = open_with_farm_and_home(Spot { row: 1, column: 1 }, Spot { row: 1, column: 2 })
   point(tab, 1, 3)
   press_all(tab, "left enter")
+  if each(false, true) { tab.scroll_by(board(), 0.0, -100.0) }
   click_here(tab)
   expect card(tab)[..2] == ["New farm", "In band 2, tile 4, door north"] and figures(tab)[1] == "15"
 
