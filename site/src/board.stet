@@ -3,6 +3,7 @@ import browser
 import icons { Icon }
 import ./hand
 import ./inspector { scroll_card }
+import ./mouse
 import ./outlook
 import ./picture/layout { Point, is_on_tile, spot_at }
 import ./rules/sky { Band, Spot }
@@ -51,18 +52,16 @@ fn click_ahead(event: PointerEvent, spot: Spot, drawn: Int?) {
 
 // Nothing is moored on one tile while the side panel tells of another.
 fn press_with_mouse(spot: Spot) {
-  @has_only_aimed = hand.is_aimed_away_from(spot) and session.in_view.sky.at(spot) is none
+  // A pen that can't hover loses its aim each time it's lifted, so a pick mustn't hold it up.
+  told = if mouse.is_hovering { hand.subject } else { hand.cursor }
+  @has_only_aimed = told is not none and told != spot and session.in_view.sky.at(spot) is none
   hand.hover(spot)
   if not @has_only_aimed { hand.press(spot) }
 }
 
 // The mouse can't go to the side panel without losing its aim, so its wheel works from here.
 fn turn_wheel(event: PointerEvent) {
-  if event.ctrl or not scroll_card(event.dy) { return }
-  event.prevent_default()
-
-  // The page hasn't moved, so an aim that the keys have stays theirs.
-  event.stop_propagation()
+  if not event.ctrl and scroll_card(event.dy) { event.prevent_default() }
 }
 
 fn press_at_cursor() {
@@ -94,7 +93,7 @@ pub view Board() {
       on.mount={await animate(element)}
       on.pointermove={if not event.touch { hand.hover(spot_at(point_under(event))) }}
       on.pointerleave={if not event.touch { hand.hover(none) }}
-      on.pointerup={if not event.touch { @release = point_under(event) }}
+      on.pointerup={@release = if event.touch { none } else { point_under(event) }}
       on.keydown.enter={press_at_cursor()}
       on.keydown.space.prevent={press_at_cursor()}
       on.click={click(event)}

@@ -91,11 +91,6 @@ pub fn hover(spot: Spot?) {
   aim(spot)
 }
 
-// Whether the side panel has been turned to something other than this tile.
-pub fn is_aimed_away_from(spot: Spot) -> Bool {
-  if @cursor is some(aimed) { aimed != spot } else { @is_steered }
-}
-
 // The first step only shows the cursor. It wraps as the bands do, but stops at the poles.
 pub fn step(rows: Int, columns: Int) {
   @is_steered = true

@@ -7,6 +7,8 @@ import ./picture/layout { Point, spot_at }
 // In the window's pixels. The board may come under a mouse that's anywhere on the page.
 var place: Point? = none
 
+pub live is_hovering = @place is not none
+
 pub fn track(event: PointerEvent) {
   @place = if event.touch { none } else { Point { x: event.client_x, y: event.client_y } }
 }

@@ -26,7 +26,8 @@ pub live is_playing = @game.outcome() == :playing
 
 pub live is_save_unreadable: Bool = @saved.is_unreadable
 
-// If it was, the page goes on with the game that it has. Otherwise it has started afresh.
+// Whether the page has ever had a save that it could read, or none at all. If so, it goes on with
+// its game when the save is damaged. Otherwise it has started afresh.
 pub var was_save_readable = false
 
 task note_readable_save {
@@ -94,7 +95,10 @@ fn change_shown(change: pure fn(edit Logbook)) -> Bool {
   var next = copy @book
   change(edit next)
   if (@is_cut_short or @held_back is not none) and not keep_old_text() {
-    if @held_back is none { toasts.show("Your changes couldn't be saved on this device.", kind: :warning) }
+    if @held_back is none {
+      toasts.show("Your changes couldn't be saved on this device.", kind: :warning)
+    }
+
     @held_back = next
     return true
   }

@@ -62,7 +62,9 @@ pub fn Logbook.game(self) -> Game {
 
 // Whether some saved moves couldn't be replayed. It's given `game()`, which is slow to work out.
 pub fn Logbook.is_cut_short(self, game: Game) -> Bool {
-  claim if game == @game() { result == (replayed(@start(), @moves.get(@voyage) else []) is none) }
+  claim if game == @game() {
+    result == (replayed(@start(), @moves.get(@voyage) else []) is none)
+  }
 
   game.moves.size < (@moves.get(@voyage)?.size else 0)
 }
