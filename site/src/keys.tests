@@ -1,5 +1,8 @@
-import test_tabs { BrowserTab, css }
-import ./player { board, described_sky, figures, load, open_game, press_all, saved_book, with_farm }
+import test_tabs { BrowserTab, becomes_true, css }
+import ./player {
+  board, card, choose_voyage, move_off_board, described_sky, figures, load, open_game, press_all,
+  saved_book, with_farm,
+}
 import ./rules/game { Move }
 
 with test_tabs
@@ -97,4 +100,27 @@ test "the other keys repeat" {
   for key in ["n", "]", "right"] { hold(tab, key, 2) }
   expect figures(tab)[2] == "3 / 30" and tab.is_visible("Looking ahead to turn 6")
   expect tab.is_visible("In band 3, tile 9, door north")
+}
+
+test "First Harvest is won with the arrows, Space and p" {
+  set_time_limit(120s)
+  tab = open_game()
+  press_all(tab, "left right right")
+  expect card(tab)[..2] == ["New farm", "In band 3, tile 9, door north"]
+  tab.press("space")
+  expect figures(tab)[1] == "0"
+  tab.press("p")
+  expect becomes_true(60s, () => tab.is_visible("Done on turn 14, for a gold medal."))
+  expect figures(tab)[1] == "17"
+}
+
+test "a dock has both doors, but r still chooses the door of the next district" {
+  tab = open_game()
+  choose_voyage(tab, "Heavy Weather")
+  move_off_board(tab)
+  press_all(tab, "3 r left")
+  expect card(tab)[..2] == ["New dock", "In band 3, tile 7, doors north and south"]
+  expect tab.is_disabled("Door north") and tab.is_disabled("Door south")
+  tab.press("2")
+  expect card(tab)[..2] == ["New home", "In band 3, tile 7, door south"] and figures(tab)[1] == "24"
 }

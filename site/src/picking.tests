@@ -2,8 +2,8 @@
 import random
 import test_tabs { BrowserTab, css }
 import ./player {
-  board, card, click_here, click_tile, described_sky, figures, load, look_later, open_game, point,
-  press_all, saved_book, with_farm,
+  banner, board, card, choose_voyage, move_off_board, pixel_of, click_here, click_tile,
+  described_sky, figures, load, look_later, open_game, point, press_all, saved_book, with_farm,
 }
 import ./rules/district { Kind }
 import ./rules/future { Future }
@@ -191,4 +191,49 @@ test "a pick outlasts another tab's turn, but not its change of charter" {
   expect card(first)[..2] == ["Home", "In band 2, tile 6, door south"]
   load(second, with_farm(:ferry, 4, 0))
   expect card(first)[0] == "Moor a farm"
+}
+
+test "a click on the night sky lets go of the pick, and keeps the turn in view" {
+  tab = open_game()
+  look_later(tab, 3)
+  click_tile(tab, 1, 4)
+  (x, y) = pixel_of(tab, 0, 9, down: -150.0)
+  tab.point_at(board(), x, y)
+  expect card(tab)[..2] == ["Dock", "In band 2, tile 5, doors north and south"]
+  click_here(tab)
+  expect card(tab)[0] == "Moor a farm" and banner(tab)[0] == "Looking ahead to turn 3"
+}
+
+test "Undo brings back a salvaged pick, and without it the arrow keys start from the middle" {
+  tab = open_game()
+  click_tile(tab, 1, 7)
+  tab.click("Salvage (+1)")
+  expect figures(tab)[1] == "5" and card(tab)[0] == "Moor a farm"
+  tab.press("z")
+  expect figures(tab)[1] == "4"
+  expect card(tab)[..2] == ["Dock", "In band 2, tile 8, doors north and south"]
+  tab.click("Salvage (+1)")
+  tab.press("left")
+  expect card(tab)[..2] == ["New farm", "In band 3, tile 7, door north"]
+}
+
+test "a mouse that stays on the board keeps its aim, and the pick shows once it leaves" {
+  tab = open_game()
+  choose_voyage(tab, "Heavy Weather")
+  click_tile(tab, 1, 1)
+  tab.press("n")
+  expect card(tab)[..2] == ["New farm", "In band 2, tile 2, door north"]
+  move_off_board(tab)
+  expect card(tab)[..2] == ["Farm", "In band 2, tile 1, door north"]
+}
+
+test "giving the focus to a line of a forecast picks its district" {
+  tab = open_game()
+  click_tile(tab, 2, 8)
+  move_off_board(tab)
+  press_all(tab, "escape left right right")
+  expect card(tab)[..2] == ["Farm", "In band 3, tile 9, door north"]
+  tab.focus("in 5 Meets a home, gives 6 food")
+  tab.press("n")
+  expect card(tab)[..2] == ["Farm", "In band 3, tile 10, door north"]
 }

@@ -104,3 +104,5 @@ pub fn with_farm(charter: Charter, row: Int, column: Int) -> Logbook {
   book.moves[book.voyage] = [:moor(Spot { row, column }, :farm, :north)]
   book
 }
+
+pub fn move_off_board(tab: BrowserTab) { tab.hover(css("h1")) }

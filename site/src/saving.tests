@@ -2,7 +2,8 @@
 import json
 import test_tabs { BrowserTab, css }
 import ./player {
-  choose_voyage, click_tile, figures, load, open_game, pass_turns, saved_book, with_farm,
+  choose_voyage, click_tile, described_sky, figures, load, open_game, pass_turns, saved_book,
+  with_farm,
 }
 import ./rules/game { Move }
 import ./rules/logbook { Logbook }
@@ -143,4 +144,38 @@ test "play that there's no room to save outlasts a change of charter, but not an
   tab.set_storage_full(false)
   load(tab, with_farm(:ferry, 4, 0))
   expect figures(tab)[2] == "0 / 35"
+}
+
+test "choosing a charter replaces a save that has become unreadable, with its games and medals" {
+  tab = open_game()
+  var book = with_farm(:first_harvest, 2, 8)
+  book.best_turns[:ferry] = 23
+  load(tab, book)
+  pass_turns(tab, 2)
+  tab.store(:local, "sliding-clouds", "garbage")
+  expect notices(tab) == [going_on]
+  choose_voyage(tab, "Two Doors")
+  expect notices(tab).is_empty()
+  tab.reload()
+  tab.click("Charters")
+  expect tab.texts(css(".charters li:nth-child(3) :is(strong, .medal)"))
+    == ["The Ferry", "bronze, turn 23"]
+  tab.click(css(".charters strong", text: "First Harvest"))
+  expect figures(tab)[2] == "2 / 30" and kept_texts(tab) == ["garbage"]
+}
+
+test "a game that's cut short at its first move has nothing to undo, and outlasts a refusal" {
+  tab = open_game()
+  var book = Logbook { voyage: :charter(:heavy_weather) }
+  book.moves[book.voyage] = [refused, :end_turn]
+  load(tab, book)
+  tab.reload()
+  expect notices(tab) == [stopped_on(0)]
+  expect tab.is_disabled("Undo") and tab.is_disabled("Start over")
+  click_tile(tab, 0, 0)
+  expect tab.has_text(css(".toasts"), "That band is out of reach.")
+  expect notices(tab) == [stopped_on(0)] and kept_texts(tab).is_empty()
+  click_tile(tab, 1, 0)
+  expect figures(tab)[1] == "20" and described_sky(tab) == "Farm in band 2, tile 1."
+  expect notices(tab).is_empty() and kept_texts(tab) == [json.encode(book)]
 }
