@@ -36,7 +36,7 @@ view Page() {
     on.keydown={keys.hear(event)}
     on.pointermove={mouse.track(event)}
     on.pointerleave={mouse.lose_track()}
-    on.wheel={hand.stop_steering()}
+    on.wheel={mouse.take_aim()}
   >
     <header class="masthead">
       <h1>"Towns on Sliding Clouds"</h1>

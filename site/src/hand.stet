@@ -1,4 +1,5 @@
 // What the player is about to moor, and what they're pointing at.
+import ./mouse
 import ./rules/district { Facing, Kind }
 import ./rules/game { Game, Move, Refusal }
 import ./rules/logbook { Voyage }
@@ -32,9 +33,6 @@ pub live selected: Int? = if @selection is some(it) and it == identify(it.id) {
   none
 }
 
-// Whether the arrow keys or a pick have taken the aim from the mouse, since that was last used.
-pub var is_steered = false
-
 // The tile in view that the side panel describes.
 pub live subject: Spot? = @cursor else selected_spot()
 
@@ -43,7 +41,7 @@ fn selected_spot() -> Spot? { session.in_view.sky.find(try @selected) }
 // Today's tile that's being aimed at, if the cursor is on one that's empty in the view.
 pub live berth: Spot? = if @cursor is some(spot) { berth_for(spot) } else { none }
 
-fn berth_for(spot: Spot) -> Spot? {
+pub fn berth_for(spot: Spot) -> Spot? {
   if session.in_view.sky.at(spot) is not none { return none }
   session.future.berth(session.turn_in_view, spot)
 }
@@ -84,56 +82,31 @@ pub fn face(side: Facing) { @facing = side }
 
 pub fn aim(spot: Spot?) { @cursor = spot }
 
-pub fn stop_steering() { @is_steered = false }
-
 pub fn hover(spot: Spot?) {
-  stop_steering()
+  mouse.take_aim()
   aim(spot)
 }
 
 // The first step only shows the cursor. It wraps as the bands do, but stops at the poles.
 pub fn step(rows: Int, columns: Int) {
-  @is_steered = true
+  mouse.yield_aim()
   from = @subject else return aim(Spot { row: row_count / 2, column: column_count / 2 })
   aim(Spot { ..from.beside(columns), row: (from.row + rows).clamp(0, row_count - 1) })
 }
 
+// The card shows the pick whenever nothing is aimed at.
+pub fn pick(id: Int?) { @selection = id.map(identify) }
+
+// Picks a district and drops the aim, so that the card follows the district wherever it goes.
+pub fn follow(id: Int) {
+  mouse.yield_aim()
+  aim(none)
+  pick(id)
+}
+
 pub fn let_go() {
   hover(none)
-  @selection = none
-}
-
-// Selects the district that's on a tile in the view, or else moors one today that will get there.
-pub fn press(spot: Spot) {
-  today = berth_for(spot) else {
-    @selection = session.in_view.sky.at(spot).map(it => identify(it.id))
-    return
-  }
-
-  if not session.attempt(:moor(today, @kind, @facing)) { return }
-  @selection = session.game.sky.at(today).map(it => identify(it.id))
-
-  // The storm or a win may have put it somewhere else in the view, and the side panel follows it.
-  if @selected is not none and selected_spot() != spot { @cursor = none }
-}
-
-// Selects a district wherever it is, and has the side panel follow it.
-pub fn pick(id: Int) {
-  @is_steered = true
-  @cursor = none
-  @selection = identify(id)
-}
-
-// Only a mouse stays over its tile. After any other press, the side panel follows the district.
-pub fn press_and_follow(spot: Spot) {
-  press(spot)
-  if session.in_view.sky.at(spot) is not none and @selected is some(id) { pick(id) }
-}
-
-// A finger can't hover, so its first tap on an empty tile only aims.
-pub fn tap(spot: Spot) {
-  if session.in_view.sky.at(spot) is none and @cursor != spot { return aim(spot) }
-  press_and_follow(spot)
+  pick(none)
 }
 
 // This turns the door of the district that's about to be moored, which is free.

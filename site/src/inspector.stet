@@ -2,6 +2,7 @@
 import browser
 import ./hand
 import ./outlook
+import ./press
 import ./rules/forecast { Event }
 import ./rules/district { District }
 import ./rules/game { Move, door_cost, sail_cost, salvage_value }
@@ -75,7 +76,7 @@ view Card(id: Int) {
     <p class="stores">"In store: {wording.stores(district).join(", ")}"</p>
   }
   if is_new {
-    <button class="small moor" on.click={if hand.cursor is some(aimed) { hand.tap(aimed) }}>
+    <button class="small moor" on.click={press.at_aim()}>
       "Moor it here for {district.kind.cost} coins"
     </button>
   }
@@ -131,7 +132,7 @@ view Events(id: Int) {
             <button
               class="plain"
               aria-current={session.game.turn + coming.in_turns == session.chosen_turn}
-              on.focus={hand.pick(id)}
+              on.focus={hand.follow(id)}
               on.click={look_in(id, coming.in_turns)}
             >
               <Line coming={coming}/>
@@ -154,12 +155,12 @@ view Line(coming: Event) {
 
 // The cursor would stay on its tile, so the district is picked to keep its card on show.
 fn look_in(id: Int, turns: Int) {
-  hand.pick(id)
+  hand.follow(id)
   session.look_at(session.game.turn + turns)
 }
 
 view Changes(district: District, spot: Spot) {
-  <div class="row" on.focusin={hand.pick(district.id)}>
+  <div class="row" on.focusin={hand.follow(district.id)}>
     if district.kind != :dock {
       <Change
         id={district.id}
@@ -189,7 +190,7 @@ view Changes(district: District, spot: Spot) {
 
 // A move can take the district from under the cursor in the view, so the side panel follows it.
 fn change(id: Int, move: Move) {
-  hand.pick(id)
+  hand.follow(id)
   _ = session.attempt(move)
 }
 

@@ -15,6 +15,11 @@ pub fn Point.toward(self, other: Point, part: F64) -> Point {
   Point { x: @x + part * (other.x - @x), y: @y + part * (other.y - @y) }
 }
 
+// The point that's `x` and `y` pixels into a canvas of this size on the screen.
+pub fn point_in(canvas_width: F64, canvas_height: F64, x: F64, y: F64) -> Point {
+  Point { x: x * width / canvas_width, y: y * height / canvas_height }
+}
+
 // The bands curve with the planet. This is how far they've dropped at x.
 pub fn sag(x: F64) -> F64 {
   across = (x - width / 2.0) / (width / 2.0)
