@@ -4,6 +4,7 @@ import ./rules/district { Facing, Kind }
 import ./rules/game { Game, Move, Refusal }
 import ./rules/logbook { Voyage }
 import ./rules/sky { Spot, all_spots, column_count, row_count }
+import ./save
 import ./session
 
 pub var kind = Kind.farm
@@ -17,8 +18,8 @@ pub fn identify(id: Int) -> Identity {
   moves = session.game.moves
   Identity {
     id,
-    voyage: session.book.voyage,
-    seed: session.book.seed,
+    voyage: save.book.voyage,
+    seed: save.book.seed,
     moves: moves[..(id + 1).clamp(0, moves.size)],
   }
 }

@@ -11,6 +11,7 @@ import ./picture/planet { Clouds, draw_dusk }
 import ./picture/pose { Piece, Pose, at_rest, during }
 import ./picture/town { draw_piece, draw_town }
 import ./rules/sky { Spot }
+import ./save
 import ./session
 
 // Gives the canvas a pixel for each of the screen's, and its pen the picture's units.
@@ -54,7 +55,7 @@ fn stars_in_place() -> Int {
 
 fn draw(pen: Pen, edit clouds: Clouds, seconds: F64) {
   pose = current_pose()
-  figure = figure_of(session.book.voyage, outlook.shown.stars)
+  figure = figure_of(save.book.voyage, outlook.shown.stars)
   draw_night(pen, seconds)
   clouds.draw_planet(pen, session.game.sky, pose.turns)
   clouds.draw_storm(pen, session.game.storm.row, pose.storm_column, seconds)

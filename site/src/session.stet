@@ -1,40 +1,19 @@
 // The game that's being played, the turn that's being played back, and the turn that's in view.
-import storage
 import widgets/dialog
 import widgets/toasts
 import ./picture/pose { timeline_of }
 import ./rules/future { Future }
 import ./rules/game { Game, Move, Refusal, Report }
 import ./rules/logbook { Logbook, Voyage }
+import ./save
 import ./sound
 import ./tune
 import ./wording
 
 pub data Playback { report: Report, began: MonotonicTime }
 
-const save_key = "sliding-clouds"
-
-live saved = storage.slot(save_key, Logbook {}, on.outside_change: take_up_save())
-
-// Play that isn't saved, since it would erase a damaged save that there's no room to keep.
-var held_back: Logbook? = none
-
-pub live book: Logbook = @held_back else @saved.value
-pub live game: Game = @book.game()
-pub live is_cut_short: Bool = @book.is_cut_short(@game)
+pub live game: Game = save.book.game()
 pub live is_playing = @game.outcome() == :playing
-
-pub live is_save_unreadable: Bool = @saved.is_unreadable
-
-// Whether the page has ever had a save that it could read, or none at all. If so, it goes on with
-// its game when the save is damaged. Otherwise it has started afresh.
-pub var was_save_readable = false
-
-task note_readable_save {
-  run while not @is_save_unreadable
-
-  @was_save_readable = true
-}
 
 // A turn takes effect at once, and its playback is only for show. So it's safe to cut short.
 pub var playback: Playback? = none
@@ -78,51 +57,9 @@ fn halt() {
 }
 
 // For when another game takes the place of the one on show.
-fn start_afresh() {
+pub fn start_afresh() {
   halt()
   come_back()
-}
-
-fn take_up_save() {
-  @held_back = none
-  start_afresh()
-}
-
-// A tab hears of another's save a moment late. A change that was meant for the game on show is
-// dropped if that's no longer the one that's saved, and the newer one is shown in its place.
-fn change_shown(change: pure fn(edit Logbook)) -> Bool {
-  last_saved = copy @saved.value
-  var next = copy @book
-  change(edit next)
-  if (@is_cut_short or @held_back is not none) and not keep_old_text() {
-    if @held_back is none {
-      toasts.show("Your changes couldn't be saved on this device.", kind: :warning)
-    }
-
-    @held_back = next
-    return true
-  }
-
-  @held_back = none
-  @saved.change(it => {
-    is_current = it == last_saved
-    if is_current { it = copy next }
-    is_current
-  })
-}
-
-// Keeps it as the slot keeps a save that it can't read, beside any that were kept before. Returns
-// false if there's no room.
-fn keep_old_text() -> Bool {
-  text = Storage.get(:local, save_key) else return true
-  var key = "{save_key}.unread", count = 1
-  while Storage.get(:local, key) is some(kept) {
-    if kept == text { return true }
-    count += 1
-    key = "{save_key}.unread.{count}"
-  }
-
-  Storage.set(:local, key, text)
 }
 
 pub fn explain(move: Move, refusal: Refusal) -> Text {
@@ -138,7 +75,7 @@ pub fn attempt(move: Move) -> Bool {
   }
 
   halt()
-  if not change_shown(it => it.write(next)) { return false }
+  if not save.change(it => it.write(next)) { return false }
   sound.play(tune.mooring)
   true
 }
@@ -148,7 +85,7 @@ pub fn end_turn() {
   come_back()
   var next = copy @game
   report = next.end_turn()
-  if not change_shown(it => it.write(next)) { return halt() }
+  if not save.change(it => it.write(next)) { return halt() }
   sound.play(tune.tune_of(report))
   play_back(report)
 }
@@ -188,28 +125,27 @@ fn may_discard(shown: Game, question: Str, detail: Str, accept: Str) -> Bool {
   // Otherwise a last turn's result could open on top of the question.
   halt()
   if shown.moves.is_empty() { return true }
-  asked_about = copy @book
+  asked_about = copy save.book
   is_sure = await dialog.confirm(question, detail: detail, accept: accept, is_destructive: true)
-  is_sure and @book == asked_about
+  is_sure and save.book == asked_about
 }
 
 pub fn undo() {
   halt()
-  _ = change_shown(it => it.take_back())
+  _ = save.change(it => it.take_back())
 }
 
 pub fn start_over() {
   detail = "This game's moves will be lost. Your best results are kept."
   if not await may_discard(@game, "Start over?", detail, "Clear my moves") { return }
   come_back()
-  _ = change_shown(it => it.start_over())
+  _ = save.change(it => it.start_over())
 }
 
 // Each voyage keeps its own game, so nothing is lost by leaving one.
 pub fn set_out(voyage: Voyage) {
   start_afresh()
-  @saved.change(it => it.voyage = voyage)
-  if edit @held_back is some(unsaved) { unsaved.voyage = voyage }
+  save.choose_voyage(voyage)
 }
 
 // Returns false if the player stays on this one.
@@ -220,5 +156,5 @@ pub fn find_new_planet() -> Bool {
 
   come_back()
   seed = 1 + Random.below(9999)
-  change_shown(it => it.find_new_planet(seed))
+  save.change(it => it.find_new_planet(seed))
 }

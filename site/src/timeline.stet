@@ -2,6 +2,7 @@
 import icons { Icon }
 import ./outlook
 import ./rules/charters { Medal }
+import ./save
 import ./session
 
 // It keeps its room once the game is over, so that the page doesn't move.
@@ -61,7 +62,7 @@ view Track() {
           <span class="sr-only">"A star on turn {turn}"</span>
         </li>
       }
-      if session.book.voyage is :charter(charter) {
+      if save.book.voyage is :charter(charter) {
         <Limit medal={:gold} turn={charter.gold}/>
         <Limit medal={:silver} turn={charter.silver}/>
       }

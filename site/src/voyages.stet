@@ -4,6 +4,7 @@ import widgets/dialog
 import ./hand
 import ./rules/charters { Charter, Medal, open_sky_turns }
 import ./rules/logbook { Voyage }
+import ./save
 import ./session
 import ./wording
 
@@ -18,21 +19,21 @@ fn find_new_planet() {
 
 pub view Brief() {
   <section class="brief" aria-label="Your task">
-    if session.is_save_unreadable {
+    if save.is_unreadable {
       <p class="caution unreadable" role="alert">
-        if session.was_save_readable {
+        if save.was_readable {
           "Your save can't be read. Your next move will replace it with the game on show. If you've played in another tab, reload first."
         } else {
           "Your saved games and medals couldn't be read, so this is a fresh start."
         }
       </p>
     }
-    if session.is_cut_short {
+    if save.is_cut_short {
       <p class="caution" role="alert">
         "The rest of this game couldn't be replayed, so it stopped on turn {session.game.turn}."
       </p>
     }
-    match session.book.voyage {
+    match save.book.voyage {
       :charter(charter) => {
         <hgroup>
           <p>"Charter {Int(charter) + 1} of {Charter.all.size}"</p>
@@ -50,12 +51,12 @@ pub view Brief() {
         </p>
       }
       :open_sky => {
-        <hgroup><p>"Planet {session.book.seed}"</p><h2>"Open Sky"</h2></hgroup>
+        <hgroup><p>"Planet {save.book.seed}"</p><h2>"Open Sky"</h2></hgroup>
         <p>
           "No charter, and every band is yours. Chart all the stars that you can in {open_sky_turns} turns."
         </p>
         <p class="aims">
-          <span>"Your best is {wording.stars(session.book.most_stars)}"</span>
+          <span>"Your best is {wording.stars(save.book.most_stars)}"</span>
           <button class="small" on.click={await find_new_planet()}>"New planet"</button>
         </p>
       }
@@ -79,7 +80,7 @@ pub view CharterList(on.close) {
           title={charter.title}
           on.pick={pick(:charter(charter))}
         >
-          if session.book.best_turns.get(charter) is some(turn) {
+          if save.book.best_turns.get(charter) is some(turn) {
             <span class="medal {charter.medal_for(turn).name}">
               "{charter.medal_for(turn).name}, turn {turn}"
             </span>
@@ -90,10 +91,10 @@ pub view CharterList(on.close) {
       }
       <Choice voyage={:open_sky} mark="∞" title="Open Sky" on.pick={pick(:open_sky)}>
         <span class="muted">
-          if session.book.most_stars == 0 {
+          if save.book.most_stars == 0 {
             "free play"
           } else {
-            "best: {wording.stars(session.book.most_stars)}"
+            "best: {wording.stars(save.book.most_stars)}"
           }
         </span>
       </Choice>
@@ -104,7 +105,7 @@ pub view CharterList(on.close) {
 
 view Choice(voyage: Voyage, mark: Str, title: Str, children: view(), on.pick) {
   <li>
-    <button class="plain" aria-current={voyage == session.book.voyage} on.click={on.pick()}>
+    <button class="plain" aria-current={voyage == save.book.voyage} on.click={on.pick()}>
       <b aria-hidden="true">{mark}</b><strong>{title}</strong>children()
     </button>
   </li>
@@ -114,7 +115,7 @@ pub view Ending() {
   live game = session.game
 
   <dialog.Dialog class="ending" aria-label="Result" on.close={session.dismiss_ending()}>
-    match session.book.voyage {
+    match save.book.voyage {
       :charter(charter) if @game.outcome() == :won => <Victory
         charter={charter}
         medal={charter.medal_for(@game.turn)}
@@ -125,7 +126,7 @@ pub view Ending() {
       }
       :open_sky => {
         <h2>"You charted {wording.stars(@game.stars)}"</h2>
-        <p>"Your best on any planet is {session.book.most_stars}."</p>
+        <p>"Your best on any planet is {save.book.most_stars}."</p>
       }
     }
     <footer>
@@ -150,7 +151,7 @@ view Victory(charter: Charter, medal: Medal) {
 // The way on from a game that's over.
 pub view Onward(is_first: Bool = false) {
   <button class="primary" autofocus={is_first} on.click={await go_on()}>
-    match session.book.voyage {
+    match save.book.voyage {
       :charter(charter) => if charter.next() is none {
         "On to the open sky"
       } else {
@@ -162,6 +163,6 @@ pub view Onward(is_first: Bool = false) {
 }
 
 fn go_on() {
-  :charter(charter) = session.book.voyage else return await find_new_planet()
+  :charter(charter) = save.book.voyage else return await find_new_planet()
   set_out(if charter.next() is some(next) { :charter(next) } else { :open_sky })
 }
