@@ -10,6 +10,8 @@ import ./inspector { Inspector }
 import ./keys
 import ./mouse
 import ./panel { Figures, Outlook, TurnButtons }
+import ./playback
+import ./questions
 import ./rules/logbook { Logbook }
 import ./session
 import ./sound
@@ -18,7 +20,7 @@ import ./tray { Tray }
 import ./voyages { Brief, CharterList, Ending }
 
 // Whichever button is pressed, a game's moves are cleared only once the player has agreed.
-claim before Logbook.start_over(_) { session.may_discard returned true }
+claim before Logbook.start_over(_) { questions.may_discard returned true }
 
 type Sheet = charters | help
 
@@ -26,7 +28,7 @@ var sheet: Sheet? = none
 
 // Turns shouldn't pass while the player is reading.
 fn show(chosen: Sheet) {
-  session.pause()
+  playback.pause()
   @sheet = chosen
 }
 
@@ -67,7 +69,7 @@ view Page() {
     </main>
     if @sheet == Sheet.charters { <CharterList on.close={@sheet = none}/> }
     if @sheet == Sheet.help { <Help on.close={@sheet = none}/> }
-    if session.shows_ending { <Ending/> }
+    if playback.shows_ending { <Ending/> }
     <dialog.ConfirmDialog/>
     <toasts.ToastList/>
     <tooltips.Tooltips/>

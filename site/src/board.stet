@@ -3,6 +3,7 @@ import browser
 import icons { Icon }
 import ./hand
 import ./inspector { scroll_card }
+import ./looking
 import ./mouse
 import ./outlook
 import ./picture/layout { spot_at }
@@ -29,12 +30,12 @@ fn turn_wheel(event: PointerEvent) {
 
 // The button goes once it's pressed, so the focus needs somewhere to go.
 fn come_back() {
-  session.come_back()
+  looking.come_back()
   Window.focus("board")
 }
 
 pub view Board() {
-  <div class="board" class.ahead={session.is_looking_ahead}>
+  <div class="board" class.ahead={looking.is_ahead}>
     <canvas
       id="board"
       tabindex="0"
@@ -43,7 +44,7 @@ pub view Board() {
       role="button"
       aria-roledescription="game board"
       aria-label={
-        if session.is_looking_ahead {
+        if looking.is_ahead {
           wording.later_sky(outlook.shown, outlook.shipments)
         } else {
           wording.sky(session.game.sky)
@@ -70,13 +71,13 @@ pub view Board() {
 view Banner() {
   <div class="banner">
     <div role="status">
-      if session.chosen_turn is some(chosen) {
+      if looking.chosen_turn is some(chosen) {
         <p><strong>"Looking ahead to turn {outlook.shown.turn}"</strong></p>
         <p>{wording.tally(outlook.shown)}</p>
         if wording.close(outlook.shown, chosen) is some(words) { <p class="close">{words}</p> }
       }
     </div>
-    if session.is_looking_ahead {
+    if looking.is_ahead {
       <button class="small" on.click={come_back()}>"Back to now"</button>
     }
   </div>

@@ -1,4 +1,5 @@
 // What the player is about to moor, and what they're pointing at.
+import ./looking
 import ./mouse
 import ./rules/district { Facing, Kind }
 import ./rules/game { Game, Move, Refusal }
@@ -37,14 +38,14 @@ pub live selected: Int? = if @selection is some(it) and it == identify(it.id) {
 // The tile in view that the side panel describes.
 pub live subject: Spot? = @cursor else selected_spot()
 
-fn selected_spot() -> Spot? { session.in_view.sky.find(try @selected) }
+fn selected_spot() -> Spot? { looking.in_view.sky.find(try @selected) }
 
 // Today's tile that's being aimed at, if the cursor is on one that's empty in the view.
 pub live berth: Spot? = if @cursor is some(spot) { berth_for(spot) } else { none }
 
 pub fn berth_for(spot: Spot) -> Spot? {
-  if session.in_view.sky.at(spot) is not none { return none }
-  session.future.berth(session.turn_in_view, spot)
+  if looking.in_view.sky.at(spot) is not none { return none }
+  looking.future.berth(looking.turn_in_view, spot)
 }
 
 // The tiles in view whose tile today is empty and in reach.
@@ -73,7 +74,7 @@ fn find_subject_id() -> Int? {
   if @berth is some(spot) {
     @trial?.sky.at(spot)?.id
   } else {
-    session.in_view.sky.at(try @subject)?.id
+    looking.in_view.sky.at(try @subject)?.id
   }
 }
 

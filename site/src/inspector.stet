@@ -1,10 +1,11 @@
 // The side panel's card about the district or the tile that the player is pointing at.
 import browser
 import ./hand
+import ./looking
 import ./outlook
 import ./press
-import ./rules/forecast { Event }
 import ./rules/district { District }
+import ./rules/forecast { Event }
 import ./rules/game { Move, door_cost, sail_cost, salvage_value }
 import ./rules/sky { Spot }
 import ./session
@@ -68,7 +69,7 @@ view Card(id: Int) {
     <p class="caution">"It's idle in a {climate.label} band. It needs a {needed.label} one."</p>
   }
   if is_new { <Detours id={id}/> }
-  if session.is_looking_ahead {
+  if looking.is_ahead {
     <p class="stores">
       "In store on turn {outlook.shown.turn}: {wording.stores(district).join(", ")}"
     </p>
@@ -84,7 +85,7 @@ view Card(id: Int) {
 }
 
 view Today(spot: Spot) {
-  if session.is_looking_ahead {
+  if looking.is_ahead {
     <p class="today">"Today's tile is {wording.place(spot)}."</p>
   }
 }
@@ -93,7 +94,7 @@ view Today(spot: Spot) {
 view Sail(id: Int, today: Spot) {
   if session.game.sky.at(today)?.has_sail == true {
     <p class="sail">
-      if outlook.future.throws(id, session.turn_in_view).first() is some(first) {
+      if outlook.future.throws(id, looking.turn_in_view).first() is some(first) {
         "It has a sail today, which a throw uses up on turn {first.turn}."
       } else {
         "It has a sail, good for one throw of its raft."
@@ -104,8 +105,8 @@ view Sail(id: Int, today: Spot) {
 
 // Why the district that's being aimed may not be shown on the tile that's pointed at.
 view Detours(id: Int) {
-  live throws = outlook.future.throws(id, session.turn_in_view)
-  live aimed_turn = session.in_view.turn
+  live throws = outlook.future.throws(id, looking.turn_in_view)
+  live aimed_turn = looking.in_view.turn
 
   if not @throws.is_empty() { <p class="caution">{wording.throws(@throws)}</p> }
   if outlook.shown.turn < @aimed_turn {
@@ -131,7 +132,7 @@ view Events(id: Int) {
           if hand.trial is none {
             <button
               class="plain"
-              aria-current={session.game.turn + coming.in_turns == session.chosen_turn}
+              aria-current={session.game.turn + coming.in_turns == looking.chosen_turn}
               on.focus={hand.follow(id)}
               on.click={look_in(id, coming.in_turns)}
             >
@@ -144,7 +145,7 @@ view Events(id: Int) {
       }
     </ol>
   }
-  if session.is_looking_ahead {
+  if looking.is_ahead {
     <p class="muted">"Counted from today, turn {session.game.turn}."</p>
   }
 }
@@ -156,7 +157,7 @@ view Line(coming: Event) {
 // The cursor would stay on its tile, so the district is picked to keep its card on show.
 fn look_in(id: Int, turns: Int) {
   hand.follow(id)
-  session.look_at(session.game.turn + turns)
+  looking.look_at(session.game.turn + turns)
 }
 
 view Changes(district: District, spot: Spot) {

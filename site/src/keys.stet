@@ -1,6 +1,8 @@
 // The keyboard's shortcuts.
 import widgets/shortcuts { Command }
 import ./hand
+import ./looking
+import ./playback
 import ./rules/district { Kind }
 import ./session
 
@@ -47,14 +49,14 @@ pub fn hear(key: KeyEvent) {
     }
     :turn_door => hand.turn_door()
     :let_go => {
-      if hand.subject is none { session.come_back() }
+      if hand.subject is none { looking.come_back() }
       hand.let_go()
     }
     :next_turn => session.end_turn()
-    :run => session.toggle_running()
+    :run => playback.toggle_running()
 
     // There's no Redo, so a key that's held mustn't take back the whole game.
     :undo => if not key.repeat { session.undo() }
-    :look(turns) => session.look_at(session.turn_in_view + turns)
+    :look(turns) => looking.look_at(looking.turn_in_view + turns)
   }
 }

@@ -1,5 +1,6 @@
 // The forecasts that the page shows, which count the district that the player is about to moor.
 import ./hand
+import ./looking
 import ./rules/forecast { Event, events_for }
 import ./rules/future { Future, Shipment }
 import ./rules/game { Game }
@@ -8,12 +9,12 @@ import ./session
 
 pub live planned: Game = hand.trial else session.game
 
-pub live future: Future = if hand.trial is some(trial) { Future(trial) } else { session.future }
+pub live future: Future = if hand.trial is some(trial) { Future(trial) } else { looking.future }
 
 // The game on the turn that's in view.
-pub live shown: Game = @future.on(session.turn_in_view)
+pub live shown: Game = @future.on(looking.turn_in_view)
 
-pub live shipments: List<Shipment> = @future.shipments(session.turn_in_view)
+pub live shipments: List<Shipment> = @future.shipments(looking.turn_in_view)
 
 pub live star_turns: List<Int> = @future.star_turns()
 

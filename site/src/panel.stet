@@ -1,14 +1,17 @@
 // The side panel: how the game stands, and the buttons that move it on.
 import icons { Icon }
 import ./hand
+import ./looking
 import ./outlook
+import ./playback
+import ./questions
 import ./session
 import ./voyages { Onward }
 import ./wording
 
 pub view Figures() {
   live game = session.game
-  live when = if session.is_looking_ahead { " now" } else { "" }
+  live when = if looking.is_ahead { " now" } else { "" }
 
   <dl class="figures">
     <div>
@@ -42,18 +45,18 @@ pub view TurnButtons() {
   live is_untouched = session.game.moves.is_empty()
 
   <div class="turn-buttons">
-    if session.is_playing or session.playback is not none {
+    if session.is_playing or playback.current is not none {
       <button class="primary" disabled={not session.is_playing} on.click={session.end_turn()}>
         "Next turn"
       </button>
-      <button class="run" disabled={not session.is_playing} on.click={session.toggle_running()}>
-        if session.is_running {
+      <button class="run" disabled={not session.is_playing} on.click={playback.toggle_running()}>
+        if playback.is_running {
           <Icon name={icons.pause}/>"Pause"
         } else {
           <Icon name={icons.play}/>"Run"
         }
       </button>
-    } else if not session.shows_ending {
+    } else if not playback.shows_ending {
       <Onward/>
     }
     <button
@@ -70,7 +73,7 @@ pub view TurnButtons() {
       aria-label="Start over"
       data-tip="Start over"
       disabled={@is_untouched}
-      on.click={await session.start_over()}
+      on.click={await questions.start_over()}
     >
       <Icon name={icons.refresh_ccw}/>
     </button>

@@ -1,6 +1,7 @@
 // What each kind of press on the board does, and why. A press brings the aim to its tile. Unless
 // that's all it does, it then picks the district that's there, or moors a new one.
 import ./hand
+import ./looking
 import ./mouse
 import ./picture/layout { Point, is_on_tile, spot_at }
 import ./rules/sky { Spot }
@@ -36,13 +37,13 @@ pub fn with_pointer(event: PointerEvent) {
 pub fn at_aim() {
   spot = hand.cursor else return
   pick_or_moor(spot)
-  if session.in_view.sky.at(spot) is not none and hand.selected is some(id) { hand.follow(id) }
+  if looking.in_view.sky.at(spot) is not none and hand.selected is some(id) { hand.follow(id) }
 }
 
 // The district that's drawn at this point, if a press on the tile there might miss it.
 fn drawn_instead(point: Point, spot: Spot) -> Int? {
   id = try current_pose().pieces.last_where(it => is_on_tile(point, it.row, it.column))?.district.id
-  is_meant = if session.is_looking_ahead {
+  is_meant = if looking.is_ahead {
     // A district that's aimed can change where the others are drawn. It can't be picked itself, and
     // a press on the tile that it's aimed at means to moor it.
     hand.cursor != spot and session.game.sky.find(id) is not none
@@ -56,12 +57,12 @@ fn drawn_instead(point: Point, spot: Spot) -> Int? {
 
 // Nothing is moored on one tile while the card tells of another, so such a press only aims.
 fn only_aims(event: PointerEvent, spot: Spot) -> Bool {
-  is_empty = session.in_view.sky.at(spot) is none
+  is_empty = looking.in_view.sky.at(spot) is none
 
   // A finger can't hover, so it always aims first. In a later turn's view, the tile that was tapped
   // may only look empty, since a district that's aimed can move the others.
   if event.touch {
-    return hand.cursor != spot and (is_empty or session.is_looking_ahead)
+    return hand.cursor != spot and (is_empty or looking.is_ahead)
   }
 
   // A pen that can't hover loses its aim each time it's lifted, so a pick mustn't hold it up.
@@ -74,15 +75,15 @@ fn only_aims(event: PointerEvent, spot: Spot) -> Bool {
 // Mooring can change which later turn is shown, and where things are on it. So the second half of a
 // double click is ignored there, unless the first half only aimed.
 fn would_pay_twice(event: PointerEvent) -> Bool {
-  session.is_looking_ahead and event.click_count >= 2 and not mouse.has_only_aimed
+  looking.is_ahead and event.click_count >= 2 and not mouse.has_only_aimed
 }
 
 // Picks the district that's on this tile in the view, or else moors one today that will get there.
 fn pick_or_moor(spot: Spot) {
-  today = hand.berth_for(spot) else return hand.pick(session.in_view.sky.at(spot)?.id)
+  today = hand.berth_for(spot) else return hand.pick(looking.in_view.sky.at(spot)?.id)
   if not session.attempt(:moor(today, hand.kind, hand.facing)) { return }
   hand.pick(session.game.sky.at(today)?.id)
 
   // The storm or a win may have put it somewhere else in the view, and the card follows it.
-  if hand.selected is some(id) and session.in_view.sky.find(id) != spot { hand.aim(none) }
+  if hand.selected is some(id) and looking.in_view.sky.find(id) != spot { hand.aim(none) }
 }

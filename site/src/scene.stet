@@ -1,6 +1,7 @@
 // Puts the picture together, afresh on every frame.
 import browser
 import ./hand
+import ./looking
 import ./outlook
 import ./picture/constellations { draw_figure, draw_rising_stars, figure_of }
 import ./picture/guides { draw_frame, draw_moorings, draw_shipments, draw_threads }
@@ -10,6 +11,7 @@ import ./picture/pen { Pen, cream, violet }
 import ./picture/planet { Clouds, draw_dusk }
 import ./picture/pose { Piece, Pose, at_rest, during }
 import ./picture/town { draw_piece, draw_town }
+import ./playback
 import ./rules/sky { Spot }
 import ./save
 import ./session
@@ -36,21 +38,16 @@ fn sharpness_for(canvas: HTMLCanvasElement) -> F64 {
 fn wants_stillness() -> Bool { Window.matches_media("(prefers-reduced-motion: reduce)") }
 
 pub fn current_pose() -> Pose {
-  game = if session.is_looking_ahead { outlook.shown } else { session.game }
+  game = if looking.is_ahead { outlook.shown } else { session.game }
   rest = at_rest(game.sky, game.storm, game.turn)
-  playback = session.playback else return rest
+  played = playback.current else return rest
   if wants_stillness() { return rest }
-  during(
-    playback.report,
-    game.sky,
-    game.turn,
-    F64((Clock.monotonic() - playback.began).ms()) / 1000.0,
-  )
+  during(played.report, game.sky, game.turn, F64((Clock.monotonic() - played.began).ms()) / 1000.0)
 }
 
 // This turn's stars don't shine until the playback has carried them up.
 fn stars_in_place() -> Int {
-  outlook.shown.stars - (session.playback?.report.work.count(work => work.deed == :star) else 0)
+  outlook.shown.stars - (playback.current?.report.work.count(work => work.deed == :star) else 0)
 }
 
 fn draw(pen: Pen, edit clouds: Clouds, seconds: F64) {
@@ -68,7 +65,7 @@ fn draw(pen: Pen, edit clouds: Clouds, seconds: F64) {
   draw_shipments(pen, outlook.shipments)
 
   // The threads' tags count from today, so they'd mislead on a later turn's sky.
-  if hand.subject is some(spot) and session.playback is none and not session.is_looking_ahead {
+  if hand.subject is some(spot) and playback.current is none and not looking.is_ahead {
     draw_threads(pen, outlook.planned, spot, outlook.events)
   }
 }

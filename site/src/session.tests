@@ -3,6 +3,7 @@ import test_tabs { BrowserTab, css, wait }
 import ./player {
   choose_voyage, click_tile, described_sky, figures, load, open_game, pass_turns, saved_book,
 }
+import ./rules/logbook { Logbook }
 import ./rules/sky { Spot }
 
 with test_tabs

@@ -1,5 +1,6 @@
 // The slider that chooses a turn to look at, with its marks for stars and medals.
 import icons { Icon }
+import ./looking
 import ./outlook
 import ./rules/charters { Medal }
 import ./save
@@ -22,7 +23,7 @@ view Step(label: Str, turns: Int, children: view()) {
     class="ghost icon"
     aria-label={label}
     tabindex="-1"
-    on.click={session.look_at(session.turn_in_view + turns)}
+    on.click={looking.look_at(looking.turn_in_view + turns)}
   >
     children()
   </button>
@@ -40,16 +41,16 @@ view Track() {
       type="range"
       aria-label="Turn in view"
       aria-valuetext={
-        if session.is_looking_ahead {
-          "Turn {session.turn_in_view}"
+        if looking.is_ahead {
+          "Turn {looking.turn_in_view}"
         } else {
           "Now, turn {session.game.turn}"
         }
       }
       min={session.game.turn}
       max={session.game.last_turn}
-      value={session.turn_in_view}
-      on.input={session.look_at(value)}
+      value={looking.turn_in_view}
+      on.input={looking.look_at(value)}
       // Its arrow keys would otherwise move the aim.
       on.keydown={if event.key.starts_with("Arrow") { event.stop_propagation() }}
     />

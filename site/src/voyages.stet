@@ -2,6 +2,8 @@
 import icons { Icon }
 import widgets/dialog
 import ./hand
+import ./playback
+import ./questions
 import ./rules/charters { Charter, Medal, open_sky_turns }
 import ./rules/logbook { Voyage }
 import ./save
@@ -14,7 +16,7 @@ fn set_out(voyage: Voyage) {
 }
 
 fn find_new_planet() {
-  if await session.find_new_planet() { hand.let_go() }
+  if await questions.find_new_planet() { hand.let_go() }
 }
 
 pub view Brief() {
@@ -114,7 +116,7 @@ view Choice(voyage: Voyage, mark: Str, title: Str, children: view(), on.pick) {
 pub view Ending() {
   live game = session.game
 
-  <dialog.Dialog class="ending" aria-label="Result" on.close={session.dismiss_ending()}>
+  <dialog.Dialog class="ending" aria-label="Result" on.close={playback.dismiss_ending()}>
     match save.book.voyage {
       :charter(charter) if @game.outcome() == :won => <Victory
         charter={charter}
@@ -130,8 +132,8 @@ pub view Ending() {
       }
     }
     <footer>
-      <button class="ghost" on.click={session.dismiss_ending()}>"Look around"</button>
-      <button autofocus={@game.outcome() != :won} on.click={await session.start_over()}>
+      <button class="ghost" on.click={playback.dismiss_ending()}>"Look around"</button>
+      <button autofocus={@game.outcome() != :won} on.click={await questions.start_over()}>
         "Play again"
       </button>
       <Onward is_first={@game.outcome() == :won}/>
