@@ -3,12 +3,11 @@ import random
 import test_tabs { BrowserTab, css, wait }
 import ./picture/layout { Point, spot_at }
 import ./player {
-  board, card, choose_voyage, click_here, described_sky, figures, load, look_later, open_game,
-  pixel_of, tap_tile, point, saved_book,
+  board, book_after, card, choose_voyage, click_here, described_sky, figures, load, look_later,
+  open_game, pixel_of, point, saved_book, tap_tile,
 }
 import ./rules/future { Future }
 import ./rules/game { Move }
-import ./rules/logbook { Logbook }
 import ./rules/sky { Spot, all_spots }
 import ./wording
 
@@ -93,7 +92,7 @@ test "whatever comes between pointing and clicking, a click moors what the card 
   (turn, pixel_ratio) = each((0, 2.0), (5, 1.25))
   tab = open_game()
   tab.resize(1281, 551, pixel_ratio: pixel_ratio)
-  book = Logbook { voyage: :open_sky }
+  book = book_after(:open_sky, [])
   load(tab, book)
   look_later(tab, turn)
   future = Future(book.game())

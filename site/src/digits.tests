@@ -1,10 +1,12 @@
 // Reads numbers off the canvas from its pixels, and compares them with the game's.
 import test_tabs { BrowserTab, TestColor, wait }
 import ./picture/layout { Point, middle_of, place }
-import ./player { board, click_tile, load, look_later, open_game, pass_turns, point }
+import ./player {
+  board, click_tile, gold_farm, look_later, moor, open_after, pass_turns, passes, point,
+}
 import ./rules/district { Good }
 import ./rules/game { Move }
-import ./rules/logbook { Logbook }
+import ./rules/logbook { Voyage }
 import ./rules/sky { Spot }
 
 with test_tabs
@@ -73,21 +75,12 @@ fn digit_of(mark: Print) -> Text {
 }
 
 // A big window, for sharp digits, in which nothing bobs.
-fn open_still(book: Logbook) -> BrowserTab {
-  tab = open_game()
+fn open_still(voyage: Voyage, moves: [Move]) -> BrowserTab {
+  tab = open_after(voyage, moves)
   tab.resize(1600, 1000, pixel_ratio: 2.0)
   tab.set_reduced_motion(true)
-  load(tab, book)
   wait(1s)
   tab
-}
-
-// The first charter, some turns after a farm was moored on this tile of the sunlit band.
-fn after_mooring(column: Int, turns: Int) -> Logbook {
-  var book = Logbook {}
-  book.moves[book.voyage] =
-    [Move.moor(Spot { row: 2, column }, :farm, :north)] + List.filled(turns, Move.end_turn)
-  book
 }
 
 // Food is counted at the left of the gasbag, and lenses at the right.
@@ -105,7 +98,7 @@ fn tag_shown(tab: BrowserTab, row: F64, column: F64) -> Text {
 
 test "a store's counts on the canvas are the ones in the side panel" {
   set_time_limit(120s)
-  tab = open_still(after_mooring(8, 7))
+  tab = open_still(:charter(:first_harvest), [gold_farm] + passes(7))
   expect [Good.food, :lenses].map(good => count_shown(tab, 1, 11, good)) == ["3", "1"]
   expect count_shown(tab, 2, 3, :food) == "4"
   point(tab, 1, 11)
@@ -114,7 +107,7 @@ test "a store's counts on the canvas are the ones in the side panel" {
 
 test "the counts are redrawn as the turns pass" {
   set_time_limit(120s)
-  tab = open_still(after_mooring(8, 7))
+  tab = open_still(:charter(:first_harvest), [gold_farm] + passes(7))
   pass_turns(tab, 1)
   wait(3s)
   expect count_shown(tab, 1, 11, :lenses) == "5" and count_shown(tab, 2, 4, :food) == "6"
@@ -126,7 +119,7 @@ test "the counts are redrawn as the turns pass" {
 // A farm on tile 4 would meet the dock in 2 turns and in 8. Two turns on, that's in 6 and in 12.
 test "a tag gives the turns until the first meeting" {
   set_time_limit(120s)
-  tab = open_still(Logbook {})
+  tab = open_still(:charter(:first_harvest), [])
   point(tab, 2, 3)
   wait(1s)
   expect tag_shown(tab, 1.6, 7.0) == "2"
@@ -139,7 +132,7 @@ test "a tag gives the turns until the first meeting" {
 // The band runs east by one, so tile 10 has to go round the planet to reach the storm on tile 8.
 test "the storm's tag gives the turns until it throws" {
   set_time_limit(120s)
-  tab = open_still(Logbook { voyage: :charter(:long_throw) })
+  tab = open_still(:charter(:long_throw), [])
   point(tab, 1, 9)
   wait(1s)
   expect tag_shown(tab, 0.5, 7.5) == "10"
@@ -148,10 +141,8 @@ test "the storm's tag gives the turns until it throws" {
 // By turn 7 the storm lies across the edge, and a dock that will be met in 8 turns is under it.
 test "the storm's tag can be read when there's a meeting's tag beside it" {
   set_time_limit(120s)
-  var book = Logbook { voyage: :charter(:great_survey) }
-  book.moves[book.voyage] = List.filled(7, Move.end_turn)
-    + List.filled_by(3, step => Move.moor(Spot { row: 1, column: 9 + step }, :dock, :north))
-  tab = open_still(book)
+  docks = [9, 10, 11].map(column => moor(1, column, :dock))
+  tab = open_still(:charter(:great_survey), passes(7) + docks)
   tab.click("Dock, 2 coins")
   point(tab, 1, 5)
   wait(1s)
@@ -178,7 +169,7 @@ fn shipment_shown(tab: BrowserTab, row: Int, column: Int) -> (Text, Text) {
 
 test "a later turn's picture has its stores, and the crates that cross between bands" {
   set_time_limit(120s)
-  tab = open_still(Logbook {})
+  tab = open_still(:charter(:first_harvest), [])
   look_later(tab, 5)
   point(tab, 2, 1)
   wait(1s)

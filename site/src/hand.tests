@@ -2,8 +2,8 @@
 import json
 import test_tabs { BrowserTab, css, open_blank_tab, wait }
 import ./player {
-  banner, board, card, choose_voyage, click_tile, color_of_tile, described_sky, figures, load,
-  look_later, open_game, pass_turns, point, tap_tile, with_farm,
+  banner, board, book_after, card, choose_voyage, click_tile, color_of_tile, described_sky, figures,
+  gold_farm, look_later, moor, open_after, open_game, pass_turns, passes, point, tap_tile,
 }
 import ./rules/logbook { Logbook }
 
@@ -61,8 +61,7 @@ test "Enter moors from the view, and so does a second tap, or the side panel's b
 }
 
 test "the coins that are in the view can't be spent" {
-  tab = open_game()
-  load(tab, with_farm(:first_harvest, 2, 8))
+  tab = open_after(:charter(:first_harvest), [gold_farm])
   look_later(tab, 20)
   tab.click("Dock, 2 coins")
   click_tile(tab, 2, 0)
@@ -73,7 +72,7 @@ test "the coins that are in the view can't be spent" {
   tab.click("Turn door (−1)")
   expect figures(tab)[1] == "0" and banner(tab)[1] == "4 of 4 stars, 17 coins"
   expect json.decode<Logbook>(tab.stored(:local, "sliding-clouds") else "")
-    == with_farm(:first_harvest, 2, 8)
+    == book_after(:charter(:first_harvest), [gold_farm])
 }
 
 test "a farm that the storm would throw is shown where it lands, and the page says so" {
@@ -117,8 +116,7 @@ test "one that's thrown there and back is in its own band, but the page still sa
 }
 
 test "today's tile decides what can be moored, and today's band what can be salvaged" {
-  tab = open_game()
-  load(tab, with_farm(:far_fields, 3, 4))
+  tab = open_after(:charter(:far_fields), [moor(3, 4, :farm)])
   look_later(tab, 1)
   tab.click("Dock, 2 coins")
   click_tile(tab, 3, 3)
@@ -146,8 +144,7 @@ test "today's tile decides what can be moored, and today's band what can be salv
 }
 
 test "a tile that's empty in the view has no dot if today's is taken" {
-  tab = open_game()
-  load(tab, with_farm(:far_fields, 3, 4))
+  tab = open_after(:charter(:far_fields), [moor(3, 4, :farm)])
   look_later(tab, 3)
   tab.click("Dock, 2 coins")
   wait(1s)
@@ -155,18 +152,11 @@ test "a tile that's empty in the view has no dot if today's is taken" {
   expect has_plus == [true, false, true]
 }
 
-// On turn 11 of a game that would be won on turn 14, with turn 20 chosen.
-fn open_near_win() -> BrowserTab {
-  tab = open_game()
-  var book = with_farm(:first_harvest, 2, 8)
-  book.moves.get_or_insert(book.voyage, []).extend(List.filled(11, Move.end_turn))
-  load(tab, book)
-  look_later(tab, 9)
-  tab
-}
-
+// This test and the next are on turn 11 of a game that would be won on turn 14, with turn 20
+// chosen.
 test "a district that wins sooner is shown on the winning turn, where a tap picks what's drawn" {
-  tab = open_near_win()
+  tab = open_after(:charter(:first_harvest), [gold_farm] + passes(11))
+  look_later(tab, 9)
   tab.click("Observatory, 6 coins")
   tap_tile(tab, 0, 7)
   expect banner(tab)[0] == "Looking ahead to turn 13"
@@ -182,7 +172,8 @@ test "a district that wins sooner is shown on the winning turn, where a tap pick
 }
 
 test "one that puts off the win is aimed at the turn that was shown, and is paid for once" {
-  tab = open_near_win()
+  tab = open_after(:charter(:first_harvest), [gold_farm] + passes(11))
+  look_later(tab, 9)
   expect figures(tab)[1] == "11"
   tab.click("Dock, 2 coins")
   point(tab, 2, 8)

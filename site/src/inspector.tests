@@ -1,21 +1,14 @@
 import test_tabs { BrowserTab, becomes_true, css, wait }
 import ./player {
-  banner, board, click_tile, described_sky, load, look_later, open_game, point, with_farm,
+  banner, board, click_tile, described_sky, gold_farm, look_later, moor, open_after, passes, point,
 }
-import ./rules/game { Move }
-import ./rules/logbook { Logbook }
-import ./rules/sky { Spot }
 
 with test_tabs
 
 // Docks all but fill the fourth band, so a new one in the third would meet them turn after turn.
 fn open_above_docks() -> BrowserTab {
-  tab = open_game()
+  tab = open_after(:charter(:heavy_weather), List.filled_by(11, column => moor(3, column, :dock)))
   tab.resize(1366, 650)
-  var book = Logbook { voyage: :charter(:heavy_weather) }
-  book.moves[book.voyage] =
-    List.filled_by(11, column => Move.moor(Spot { row: 3, column }, :dock, :north))
-  load(tab, book)
   tab
 }
 
@@ -66,8 +59,7 @@ test "either the keys or the mouse alone can read to the end of any forecast" {
 }
 
 test "a picked district's forecast counts from today, and choosing a line views that turn" {
-  tab = open_game()
-  load(tab, with_farm(:far_fields, 3, 4))
+  tab = open_after(:charter(:far_fields), [moor(3, 4, :farm)])
   click_tile(tab, 3, 4)
   lines = tab.texts(css(".events li"))
   tab.click("in 6 Meets a dock, gives 2 food")
@@ -83,10 +75,7 @@ test "a picked district's forecast counts from today, and choosing a line views 
 }
 
 test "a line that's chosen by the keys keeps its district and the focus, later in a game too" {
-  tab = open_game()
-  var book = with_farm(:far_fields, 3, 4)
-  book.moves.get_or_insert(book.voyage, []).extend([:end_turn, :end_turn])
-  load(tab, book)
+  tab = open_after(:charter(:far_fields), [moor(3, 4, :farm)] + passes(2))
   look_later(tab, 1)
   for key in ["left", "down", "left", "left"] { tab.press(key) }
   line = "in 4 Meets a dock, gives 2 food"
@@ -97,9 +86,8 @@ test "a line that's chosen by the keys keeps its district and the focus, later i
 }
 
 test "a double click on a line doesn't land on a button that makes a move" {
-  tab = open_game()
+  tab = open_after(:charter(:first_harvest), [gold_farm])
   tab.resize(1600, 1000)
-  load(tab, with_farm(:first_harvest, 2, 8))
   click_tile(tab, 2, 8)
   line = tab.bounding_box(css(".events li:first-child"))
   tab.click("in 5 Meets a home, gives 6 food")

@@ -1,9 +1,8 @@
 import test_tabs { BrowserTab, becomes_true, css }
 import ./player {
-  board, card, choose_voyage, move_off_board, described_sky, figures, load, open_game, press_all,
-  saved_book, with_farm,
+  board, card, choose_voyage, described_sky, figures, gold_farm, load, move_off_board, open_after,
+  open_game, passes, press_all, saved_book,
 }
-import ./rules/game { Move }
 
 with test_tabs
 
@@ -55,14 +54,6 @@ test "the help explains looking ahead, and lists its keys" {
   expect tab.is_visible("Looking ahead") and tab.has_text(css(".help .shortcuts"), "Look later")
 }
 
-fn open_on_turn_13() -> BrowserTab {
-  tab = open_game()
-  var book = with_farm(:first_harvest, 2, 8)
-  book.moves.get_or_insert(book.voyage, []).extend(List.filled(13, Move.end_turn))
-  load(tab, book)
-  tab
-}
-
 fn hold(tab: BrowserTab, key: Str, repeats: Int) {
   tab.key_down(key)
   for _ in 0..repeats { tab.key_repeat(key) }
@@ -70,7 +61,7 @@ fn hold(tab: BrowserTab, key: Str, repeats: Int) {
 }
 
 test "holding z takes back one move, and pressing it again takes back another" {
-  tab = open_on_turn_13()
+  tab = open_after(:charter(:first_harvest), [gold_farm] + passes(13))
   hold(tab, "z", 20)
   expect figures(tab)[2] == "12 / 30"
   tab.reload()
@@ -81,7 +72,7 @@ test "holding z takes back one move, and pressing it again takes back another" {
 
 test "no key that's held takes back more than one move, even with the focus on Undo" {
   set_time_limit(120s)
-  tab = open_on_turn_13()
+  tab = open_after(:charter(:first_harvest), [gold_farm] + passes(13))
   book = saved_book(tab)
   kept = book.game().moves[..13]
   for target in [board(), "Undo"] {

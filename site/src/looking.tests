@@ -1,12 +1,9 @@
 // Looking at a later turn, and coming back from it.
-import json
 import test_tabs { BrowserTab, css, role, wait }
 import ./player {
-  banner, board, choose_voyage, color_of_tile, described_sky, figures, load, look_later, open_game,
-  pass_turns, point, with_farm,
+  banner, board, book_after, choose_voyage, color_of_tile, described_sky, figures, gold_farm, load,
+  look_later, moor, open_after, open_game, pass_turns, passes, point,
 }
-import ./rules/game { Move }
-import ./rules/logbook { Logbook }
 
 with test_tabs
 
@@ -30,10 +27,7 @@ test "the keys look ahead and back, and today stays as it is" {
 }
 
 test "they stop at the last turn" {
-  tab = open_game()
-  var book = Logbook { voyage: :open_sky }
-  book.moves[:open_sky] = List.filled(38, Move.end_turn)
-  load(tab, book)
+  tab = open_after(:open_sky, passes(38))
   look_later(tab, 4)
   expect banner(tab)
     == ["Looking ahead to turn 40", "0 stars, 24 coins", "Time runs out on this turn"]
@@ -42,10 +36,7 @@ test "they stop at the last turn" {
 }
 
 test "looking at the last turn's playback doesn't lose the result" {
-  tab = open_game()
-  var book = Logbook {}
-  book.moves[book.voyage] = List.filled(29, Move.end_turn)
-  load(tab, book)
+  tab = open_after(:charter(:first_harvest), passes(29))
   pass_turns(tab, 1)
   look_later(tab, 1)
   wait(2s)
@@ -53,8 +44,7 @@ test "looking at the last turn's playback doesn't lose the result" {
 }
 
 test "a turn after the win shows the winning turn, and earns nothing" {
-  tab = open_game()
-  load(tab, with_farm(:first_harvest, 2, 8))
+  tab = open_after(:charter(:first_harvest), [gold_farm])
   saved = tab.stored(:local, "sliding-clouds")
   look_later(tab, 14)
   expect banner(tab) == ["Looking ahead to turn 14", "4 of 4 stars, 17 coins", "Won on this turn"]
@@ -74,8 +64,7 @@ test "a turn after the win shows the winning turn, and earns nothing" {
 
 // The storm drifts east, from tiles 3 and 4 to tiles 9 and 10.
 test "the picture has the later turn's storm and doors" {
-  tab = open_game()
-  load(tab, with_farm(:far_fields, 3, 4))
+  tab = open_after(:charter(:far_fields), [moor(3, 4, :farm)])
   look_later(tab, 6)
   wait(1s)
   expect [8, 9].all(column => color_of_tile(tab, 3, column, down: 30.0).r > 150)
@@ -156,17 +145,14 @@ test "so does a save that has gone past the chosen turn, whether or not it was h
   tab = open_game()
   pass_turns(tab, 1)
   look_later(tab, 2)
-  var newer = Logbook {}
-  newer.moves[newer.voyage] = List.filled(9, Move.end_turn)
-  tab.store(:local, "sliding-clouds", json.encode(newer), is_heard: is_heard)
+  load(tab, book_after(:charter(:first_harvest), passes(9)), is_heard: is_heard)
   if not is_heard { tab.click("Undo") }
   expect turn_shown(tab) == "today" and figures(tab)[2] == "9 / 30"
 }
 
 test "nothing panics, whatever is clicked from a later turn" {
   set_time_limit(120s)
-  tab = open_game()
-  load(tab, with_farm(:far_fields, 3, 4))
+  tab = open_after(:charter(:far_fields), [moor(3, 4, :farm)])
   for _ in 0..8 {
     look_later(tab, 3)
     tab.run_random_steps(5)

@@ -1,9 +1,9 @@
 import test_tabs { css, wait }
 import ./player {
-  choose_voyage, click_tile, color_of_tile, figures, load, open_game, pass_turns, point,
+  book_after, choose_voyage, click_tile, color_of_tile, figures, gold_farm, load, open_after,
+  open_game, pass_turns, passes, point,
 }
 import ./rules/game { Move }
-import ./rules/logbook { Logbook }
 import ./rules/sky { Spot }
 
 with test_tabs
@@ -70,10 +70,8 @@ test "a district's forecast has both what it gets and what it gives" {
 // A door that faces the north pole can't meet anyone.
 test "a forecast with no meetings looks no further than the end of the game" {
   tab = open_game()
-  var book = Logbook {}
   for (turns, span) in [(0, "12 turns"), (29, "1 turn")] {
-    book.moves[book.voyage] = List.filled(turns, Move.end_turn)
-    load(tab, book)
+    load(tab, book_after(:charter(:first_harvest), passes(turns)))
     point(tab, 0, 0)
     expect tab.texts(css(".lonely"))
       == ["It lines up with nobody in another band in the next {span}."]
@@ -112,13 +110,8 @@ test "an open sky gives its reason too" {
 
 // The farm is salvaged after its first pass, which feeds the stars of turns 9, 10 and 13.
 test "a reason appears once the last star has been charted, and doesn't move the buttons" {
-  tab = open_game()
-  var book = Logbook {}
-  book.moves[book.voyage] = [Move.moor(Spot { row: 2, column: 8 }, :farm, :north)]
-    + List.filled(9, Move.end_turn)
-    + [Move.salvage(Spot { row: 2, column: 5 })]
-    + List.filled(3, Move.end_turn)
-  load(tab, book)
+  salvage = Move.salvage(Spot { row: 2, column: 5 })
+  tab = open_after(:charter(:first_harvest), [gold_farm] + passes(9) + [salvage] + passes(3))
   expect tab.texts(css(".outlook")) == ["As things stand, time runs out at 3 stars."]
   button = tab.bounding_box("Next turn")
   pass_turns(tab, 1)

@@ -2,10 +2,10 @@
 import random
 import test_tabs { BrowserTab, css }
 import ./player {
-  banner, board, card, choose_voyage, move_off_board, pixel_of, click_here, click_tile,
-  described_sky, figures, load, look_later, open_game, point, press_all, saved_book, with_farm,
+  banner, board, book_after, card, choose_voyage, click_here, click_tile, described_sky, figures,
+  gold_farm, load, look_later, moor, move_off_board, open_after, open_game, pixel_of, point,
+  press_all, saved_book,
 }
-import ./rules/district { Kind }
 import ./rules/future { Future }
 import ./rules/game { Game, Move }
 import ./rules/logbook { Logbook }
@@ -17,14 +17,6 @@ with test_tabs
 const salvage = "Salvage (+2)"
 const turn_door = "Turn door (−1)"
 
-fn open_with_farm_and_home(farm: Spot, home: Spot) -> BrowserTab {
-  tab = open_game()
-  var book = with_farm(:heavy_weather, farm.row, farm.column)
-  book.moves.get_or_insert(book.voyage, []).push(:moor(home, :home, :north))
-  load(tab, book)
-  tab
-}
-
 fn tab_to(tab: BrowserTab, button: Str) {
   for _ in 0..20 {
     if not tab.is_focused(button) { tab.press("tab") }
@@ -35,7 +27,7 @@ fn tab_to(tab: BrowserTab, button: Str) {
 
 // With the farm gone, the view has the home thrown onto the farm's tile.
 test "a second Enter on Salvage takes nothing more, whether or not Enter picked the district" {
-  tab = open_with_farm_and_home(Spot { row: 1, column: 6 }, Spot { row: 2, column: 4 })
+  tab = open_after(:charter(:heavy_weather), [moor(1, 6, :farm), moor(2, 4, :home)])
   press_all(tab, each("] left up left enter", "] left up left"))
   expect card(tab)[0] == "Farm"
   tab_to(tab, salvage)
@@ -44,8 +36,7 @@ test "a second Enter on Salvage takes nothing more, whether or not Enter picked 
 }
 
 test "Turn door keeps to its home, though that changes the winning turn that's in view" {
-  tab = open_game()
-  load(tab, with_farm(:first_harvest, 2, 8))
+  tab = open_after(:charter(:first_harvest), [gold_farm])
   press_all(tab, "n n n n n n")
   look_later(tab, 10)
   press_all(tab, "left up left left enter")
@@ -62,7 +53,7 @@ test "Turn door keeps to its home, though that changes the winning turn that's i
 }
 
 test "a district that's picked with the keys is followed through a turn" {
-  tab = open_with_farm_and_home(Spot { row: 1, column: 1 }, Spot { row: 1, column: 2 })
+  tab = open_after(:charter(:heavy_weather), [moor(1, 1, :farm), moor(1, 2, :home)])
   press_all(tab, "left up left left left left left enter n")
   expect card(tab)[..2] == ["Farm", "In band 2, tile 1, door north"]
   tab.click(salvage)
@@ -72,12 +63,8 @@ test "a district that's picked with the keys is followed through a turn" {
 // Farms and homes that slide onto each other's tiles, and that the storm throws. Each `first`
 // gives the same town, with other ids.
 fn town(first: Int) -> Logbook {
-  plan: List<(Int, Int, Kind)> = [(1, 6, :farm), (2, 4, :home), (1, 8, :farm), (1, 9, :farm)]
-  var book = Logbook { voyage: :charter(:heavy_weather) }
-  book.moves[book.voyage] = (plan[first..] + plan[..first]).map(
-    ((row, column, kind)) => Move.moor(Spot { row, column }, kind, :north)
-  )
-  book
+  plan = [moor(1, 6, :farm), moor(2, 4, :home), moor(1, 8, :farm), moor(1, 9, :farm)]
+  book_after(:charter(:heavy_weather), plan[first..] + plan[..first])
 }
 
 fn game_in_view(tab: BrowserTab) -> Game {
@@ -158,8 +145,7 @@ test "however a card is shown, and whatever follows, its buttons change that dis
 }
 
 test "what Enter moors is followed through a throw, and the arrow keys go on from there" {
-  tab = open_game()
-  load(tab, Logbook { voyage: :charter(:heavy_weather) })
+  tab = open_after(:charter(:heavy_weather), [])
   press_all(tab, "left up enter n")
   expect card(tab)[..2] == ["Farm", "In band 3, tile 6, door north"]
   tab.press("right")
@@ -171,7 +157,7 @@ test "what Enter moors is followed through a throw, and the arrow keys go on fro
 }
 
 test "once the keys have picked a district, a click on an empty tile only brings the aim there" {
-  tab = open_with_farm_and_home(Spot { row: 1, column: 1 }, Spot { row: 1, column: 2 })
+  tab = open_after(:charter(:heavy_weather), [moor(1, 1, :farm), moor(1, 2, :home)])
   point(tab, 1, 3)
   press_all(tab, "left enter")
   if each(false, true) { tab.scroll_by(board(), 0.0, -100.0) }
@@ -189,7 +175,7 @@ test "a pick outlasts another tab's turn, but not its change of charter" {
   press_all(first, "left up enter")
   second.press("n")
   expect card(first)[..2] == ["Home", "In band 2, tile 6, door south"]
-  load(second, with_farm(:ferry, 4, 0))
+  load(second, book_after(:charter(:ferry), [moor(4, 0, :farm)]))
   expect card(first)[0] == "Moor a farm"
 }
 

@@ -1,9 +1,10 @@
 // What the page tests do as a player would.
 import json
-import test_tabs { BrowserTab, TestColor, css, open_blank_tab, wait }
+import test_tabs { BrowserTab, TestColor, css, open_blank_tab }
 import ./picture/layout { middle_of }
-import ./rules/charters { Charter }
-import ./rules/logbook { Logbook }
+import ./rules/district { Facing, Kind }
+import ./rules/game { Move }
+import ./rules/logbook { Logbook, Voyage }
 import ./rules/sky { Spot }
 
 // Frames are slow to draw without a GPU, so the tests ask for few.
@@ -14,9 +15,32 @@ pub fn open_game() -> BrowserTab {
   tab
 }
 
-// The page hears this as another tab's save.
-pub fn load(tab: BrowserTab, book: Logbook) {
-  tab.store(:local, "sliding-clouds", json.encode(book))
+pub fn moor(row: Int, column: Int, kind: Kind, facing: Facing = :north) -> Move {
+  :moor(Spot { row, column }, kind, facing)
+}
+
+pub fn passes(count: Int) -> List<Move> { List.filled(count, Move.end_turn) }
+
+// With no other move, this wins First Harvest on turn 14.
+pub const gold_farm: Move = moor(2, 8, :farm)
+
+// A save of this game, after these moves.
+pub fn book_after(voyage: Voyage, moves: [Move]) -> Logbook {
+  var book = Logbook { voyage }
+  book.moves[voyage] = moves
+  book
+}
+
+// Saves it as another tab would. A browser tells a tab of that a moment late, and until then it
+// isn't heard.
+pub fn load(tab: BrowserTab, book: Logbook, is_heard: Bool = true) {
+  tab.store(:local, "sliding-clouds", json.encode(book), is_heard: is_heard)
+}
+
+pub fn open_after(voyage: Voyage, moves: [Move]) -> BrowserTab {
+  tab = open_game()
+  load(tab, book_after(voyage, moves))
+  tab
 }
 
 pub fn saved_book(tab: BrowserTab) -> Logbook {
@@ -97,12 +121,5 @@ pub fn look_later(tab: BrowserTab, turns: Int) {
 
 // What's said of the later turn that's in view, which is nothing if today is.
 pub fn banner(tab: BrowserTab) -> List<Text> { tab.texts(css(".banner [role=status] p")) }
-
-// A fresh charter, but for a farm on this tile with its door north.
-pub fn with_farm(charter: Charter, row: Int, column: Int) -> Logbook {
-  var book = Logbook { voyage: :charter(charter) }
-  book.moves[book.voyage] = [:moor(Spot { row, column }, :farm, :north)]
-  book
-}
 
 pub fn move_off_board(tab: BrowserTab) { tab.hover(css("h1")) }

@@ -1,36 +1,19 @@
 // Hoisting a sail, and the throw that it buys.
 import test_tabs { BrowserTab, css, wait }
 import ./player {
-  banner, choose_voyage, click_tile, color_of_tile, described_sky, figures, load, look_later,
-  open_game, pass_turns, point,
+  banner, choose_voyage, click_tile, color_of_tile, described_sky, figures, look_later, moor,
+  open_after, open_game, pass_turns, passes, point,
 }
-import ./rules/district { Facing, Kind }
-import ./rules/game { Move }
-import ./rules/logbook { Logbook }
-import ./rules/charters { Charter }
-import ./rules/sky { Spot }
 
 with test_tabs
 
 const hoist = "Hoist sail (−2)"
 
-fn moor(row: Int, column: Int, kind: Kind, facing: Facing = :north) -> Move {
-  :moor(Spot { row, column }, kind, facing)
-}
-
-fn open_after(charter: Charter, moves: [Move]) -> BrowserTab {
-  tab = open_game()
-  var book = Logbook { voyage: :charter(charter) }
-  book.moves[book.voyage] = moves
-  load(tab, book)
-  tab
-}
-
 // Heavy Weather, with three farms that the storm touches on turn 1, and docks to their east.
 fn open_with_farms(docks: Int = 0) -> BrowserTab {
   raft =
     List.filled_by(3 + docks, index => moor(1, 7 + index, if index < 3 { :farm } else { :dock }))
-  open_after(:heavy_weather, raft)
+  open_after(:charter(:heavy_weather), raft)
 }
 
 fn hoist_on(tab: BrowserTab, row: Int, column: Int) {
@@ -97,7 +80,7 @@ test "a sail stays with its district when the raft parts" {
 }
 
 test "aiming a district that would join a raft with a sail warns of the throw" {
-  tab = open_after(:heavy_weather, [moor(1, 8, :farm), moor(1, 9, :farm)])
+  tab = open_after(:charter(:heavy_weather), [moor(1, 8, :farm), moor(1, 9, :farm)])
   hoist_on(tab, 1, 9)
   look_later(tab, 1)
   expect described_sky(tab).contains("Farm with a sail in band 2, tile 9, with 2 food.")
@@ -155,10 +138,10 @@ test "a sail needs a band that's in reach, and today's coins" {
 
 test "a sail takes two observatories and a dock to the clear band, as the outlook foretells" {
   moves = [moor(2, 7, :farm), :end_turn, :end_turn, moor(1, 11, :home, facing: :south)]
-    + List.filled(7, Move.end_turn)
+    + passes(7)
     + [moor(1, 3, :dock)]
     + [4, 5].map(column => moor(1, column, :observatory, facing: :south))
-  tab = open_after(:long_throw, moves)
+  tab = open_after(:charter(:long_throw), moves)
   expect tab.has_text(css(".outlook"), "no stars get charted")
     and tab.count(css(".marks .star")) == 0
   hoist_on(tab, 1, 3)

@@ -2,8 +2,8 @@
 import json
 import test_tabs { BrowserTab, css }
 import ./player {
-  choose_voyage, click_tile, described_sky, figures, load, open_game, pass_turns, saved_book,
-  with_farm,
+  book_after, choose_voyage, click_tile, described_sky, figures, gold_farm, load, moor, open_after,
+  open_game, pass_turns, passes, saved_book,
 }
 import ./rules/game { Move }
 import ./rules/logbook { Logbook }
@@ -31,8 +31,7 @@ fn kept_texts(tab: BrowserTab) -> List<Text> {
 const refused = Move.salvage(Spot { row: 2, column: 0 })
 
 test "a save that becomes unreadable while the page is open isn't called a fresh start" {
-  tab = open_game()
-  load(tab, with_farm(:first_harvest, 2, 8))
+  tab = open_after(:charter(:first_harvest), [gold_farm])
   pass_turns(tab, 3)
   tab.store(:local, "sliding-clouds", "garbage")
   expect figures(tab)[2] == "3 / 30" and notices(tab) == [going_on]
@@ -42,8 +41,7 @@ test "a save that becomes unreadable while the page is open isn't called a fresh
 
 test "a save with a refused move says where it stopped, and the next move keeps the old text" {
   tab = open_game()
-  var book = Logbook {}
-  book.moves[book.voyage] = [:end_turn, refused, :end_turn, :end_turn, :end_turn]
+  book = book_after(:charter(:first_harvest), passes(1) + [refused] + passes(3))
   load(tab, book)
   tab.reload()
   expect figures(tab)[2] == "1 / 30" and notices(tab) == [stopped_on(1)]
@@ -72,10 +70,10 @@ test "whatever the page was doing when the save was damaged, the next move does 
 
 // An open sky that stops on this turn, beside a sound game and a medal.
 fn damaged_book(turn: Int) -> Logbook {
-  var book = with_farm(:first_harvest, 2, 8)
+  var book = book_after(:charter(:first_harvest), [gold_farm])
   book.best_turns[:ferry] = 16
   book.voyage = :open_sky
-  book.moves[:open_sky] = List.filled(turn, Move.end_turn) + [refused, :end_turn]
+  book.moves[:open_sky] = passes(turn) + [refused, :end_turn]
   book
 }
 
@@ -126,9 +124,9 @@ test "a tab that hasn't heard of the save's mending doesn't replace the text tha
   var book = damaged_book(1)
   load(tab, book)
   text = json.encode(book)
-  book.moves[:open_sky] = List.filled(5, Move.end_turn)
+  book.moves[:open_sky] = passes(5)
   tab.store(:local, "sliding-clouds.unread", text, is_heard: false)
-  tab.store(:local, "sliding-clouds", json.encode(book), is_heard: false)
+  load(tab, book, is_heard: false)
   pass_turns(tab, 1)
   expect figures(tab)[2] == "5 / 40" and saved_book(tab) == book and kept_texts(tab)[0] == text
 }
@@ -142,13 +140,13 @@ test "play that there's no room to save outlasts a change of charter, but not an
   for title in ["First Harvest", "Open Sky"] { choose_voyage(tab, title) }
   expect figures(tab)[2] == "3 / 40"
   tab.set_storage_full(false)
-  load(tab, with_farm(:ferry, 4, 0))
+  load(tab, book_after(:charter(:ferry), [moor(4, 0, :farm)]))
   expect figures(tab)[2] == "0 / 35"
 }
 
 test "choosing a charter replaces a save that has become unreadable, with its games and medals" {
   tab = open_game()
-  var book = with_farm(:first_harvest, 2, 8)
+  var book = book_after(:charter(:first_harvest), [gold_farm])
   book.best_turns[:ferry] = 23
   load(tab, book)
   pass_turns(tab, 2)
@@ -166,8 +164,7 @@ test "choosing a charter replaces a save that has become unreadable, with its ga
 
 test "a game that's cut short at its first move has nothing to undo, and outlasts a refusal" {
   tab = open_game()
-  var book = Logbook { voyage: :charter(:heavy_weather) }
-  book.moves[book.voyage] = [refused, :end_turn]
+  book = book_after(:charter(:heavy_weather), [refused, :end_turn])
   load(tab, book)
   tab.reload()
   expect notices(tab) == [stopped_on(0)]

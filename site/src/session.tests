@@ -1,10 +1,8 @@
-import json
-import test_tabs { BrowserTab, css, wait }
+import test_tabs { css, wait }
 import ./player {
-  choose_voyage, click_tile, described_sky, figures, load, open_game, pass_turns, saved_book,
+  choose_voyage, click_tile, described_sky, figures, gold_farm, load, open_after, open_game,
+  pass_turns, passes, saved_book,
 }
-import ./rules/logbook { Logbook }
-import ./rules/sky { Spot }
 
 with test_tabs
 
@@ -125,18 +123,13 @@ test "nothing panics, whatever is clicked" {
   open_game().run_random_steps(40)
 }
 
-// A browser tells a tab of another's save a moment late. This saves `newer` without telling it.
-fn save_unheard(tab: BrowserTab, newer: Logbook) {
-  tab.store(:local, "sliding-clouds", json.encode(newer), is_heard: false)
-}
-
 test "a tab that hasn't yet heard of another's move doesn't undo or overwrite it" {
   tab = open_game()
   pass_turns(tab, 1)
   var newer = saved_book(tab)
   for step in ["Next turn", "Undo"] {
     newer.moves.get_or_insert(newer.voyage, []).extend([:end_turn, :end_turn])
-    save_unheard(tab, newer)
+    load(tab, newer, is_heard: false)
     tab.click(step)
     expect saved_book(tab) == newer
     expect figures(tab)[2] == "{newer.game().turn} / 30"
@@ -144,15 +137,12 @@ test "a tab that hasn't yet heard of another's move doesn't undo or overwrite it
 }
 
 test "a win isn't credited to a charter that another tab has just chosen" {
-  tab = open_game()
-  var newer = Logbook {}
-  newer.moves[newer.voyage] =
-    [Move.moor(Spot { row: 2, column: 8 }, :farm, :north)] + List.filled(13, Move.end_turn)
-  load(tab, newer)
+  tab = open_after(:charter(:first_harvest), [gold_farm] + passes(13))
   expect figures(tab)[2] == "13 / 30"
+  var newer = saved_book(tab)
   newer.voyage = :charter(:great_survey)
   newer.moves[newer.voyage] = [:end_turn]
-  save_unheard(tab, newer)
+  load(tab, newer, is_heard: false)
   pass_turns(tab, 1)
   expect saved_book(tab) == newer
   expect figures(tab) == ["0 / 12", "24", "1 / 45"]
@@ -164,7 +154,7 @@ test "nor does mooring, starting over or leaving a planet lose a move that wasn'
   var newer = saved_book(tab)
   for attempt_number in 0..3 {
     newer.moves.get_or_insert(:open_sky, []).push(:end_turn)
-    save_unheard(tab, newer)
+    load(tab, newer, is_heard: false)
     match attempt_number {
       0 => click_tile(tab, 0, 0)
       1 => for step in ["Start over", "Clear my moves"] { tab.click(step) }

@@ -1,10 +1,9 @@
 import test_tabs { BrowserTab, css, open_blank_tab, wait }
 import ./picture/layout { bands_top }
 import ./player {
-  banner, board, choose_voyage, figures, load, look_later, open_game, pass_turns, point, with_farm,
+  banner, board, book_after, choose_voyage, figures, gold_farm, load, look_later, open_after,
+  open_game, pass_turns, passes, point,
 }
-import ./rules/game { Move }
-import ./rules/logbook { Logbook }
 
 with test_tabs
 
@@ -35,10 +34,8 @@ test "the marks are the stars to come, counting what's aimed, and the medals' li
 
 test "a limit goes once it has passed, an open sky has none, and a game that's over has no timeline" {
   tab = open_game()
-  var book = Logbook {}
   for (turns, count) in [(14, 3), (15, 2), (19, 1), (30, 0)] {
-    book.moves[book.voyage] = List.filled(turns, Move.end_turn)
-    load(tab, book)
+    load(tab, book_after(:charter(:first_harvest), passes(turns)))
     expect marks(tab).size == count and tab.is_visible(slider) == (turns < 30)
   }
 
@@ -47,8 +44,7 @@ test "a limit goes once it has passed, an open sky has none, and a game that's o
 }
 
 test "a click on a mark views its turn, and a drag goes on from there" {
-  tab = open_game()
-  load(tab, with_farm(:first_harvest, 2, 8))
+  tab = open_after(:charter(:first_harvest), [gold_farm])
   pass_turns(tab, 2)
   tab.point_at(slider, offset_of(tab, css(".marks .star:first-child")), 8.0)
   tab.pointer_down()
@@ -87,9 +83,7 @@ test "its thumb follows the turn in view as its ends move" {
   expect tab.value(slider) == "2"
   tab.click("Undo")
   expect tab.value(slider) == "1"
-  var book = Logbook { voyage: :open_sky }
-  book.moves[:open_sky] = List.filled(35, Move.end_turn)
-  load(tab, book)
+  load(tab, book_after(:open_sky, passes(35)))
   expect tab.value(slider) == "35"
   look_later(tab, 3)
   tab.click("Undo")
@@ -100,9 +94,8 @@ test "its thumb follows the turn in view as its ends move" {
 
 test "the board, the timeline and today's figures fit together, and the banner covers no tile" {
   (width, height) = each((360, 740), (1024, 650), (1366, 650))
-  tab = open_game()
+  tab = open_after(:charter(:first_harvest), [gold_farm])
   tab.resize(width, height)
-  load(tab, with_farm(:first_harvest, 2, 8))
   wait(1s)
   canvas = tab.bounding_box(board())
   look_later(tab, 20)

@@ -1,10 +1,8 @@
 import test_tabs { BrowserTab, css, role, wait }
 import ./player {
-  board, choose_voyage, click_tile, described_sky, figures, load, open_game, pass_turns,
+  board, book_after, choose_voyage, click_tile, described_sky, figures, load, moor, open_after,
+  open_game, pass_turns, passes,
 }
-import ./rules/game { Move }
-import ./rules/logbook { Logbook }
-import ./rules/sky { Spot }
 
 with test_tabs
 
@@ -96,9 +94,9 @@ test "the brief gives the turns for gold and for silver" {
 
 test "the last charter leads to the open sky, whose ending gives this score and the best" {
   tab = open_game()
-  var book = Logbook { voyage: :charter(:great_survey), most_stars: 9 }
-  book.moves[book.voyage] = List.filled(45, Move.end_turn)
-  book.moves[:open_sky] = List.filled(39, Move.end_turn)
+  var book = book_after(:charter(:great_survey), passes(45))
+  book.moves[:open_sky] = passes(39)
+  book.most_stars = 9
   load(tab, book)
   tab.click("On to the open sky")
   pass_turns(tab, 1)
@@ -106,18 +104,8 @@ test "the last charter leads to the open sky, whose ending gives this score and 
   expect tab.is_visible("You charted 0 stars") and tab.is_visible("Your best on any planet is 9.")
 }
 
-// An open sky with a farm on it, and one turn to go.
-fn open_before_last_turn() -> BrowserTab {
-  tab = open_game()
-  var book = Logbook { voyage: :open_sky }
-  book.moves[:open_sky] =
-    [Move.moor(Spot { row: 0, column: 0 }, :farm, :north)] + List.filled(39, Move.end_turn)
-  load(tab, book)
-  tab
-}
-
 test "pressing Enter on past the last turn doesn't wipe the game" {
-  tab = open_before_last_turn()
+  tab = open_after(:open_sky, [moor(0, 0, :farm)] + passes(39))
   tab.focus("Next turn")
   for _ in 0..8 {
     tab.press("enter")
@@ -127,7 +115,7 @@ test "pressing Enter on past the last turn doesn't wipe the game" {
 }
 
 test "nor does clicking on where Next turn was" {
-  tab = open_before_last_turn()
+  tab = open_after(:open_sky, [moor(0, 0, :farm)] + passes(39))
   tab.hover("Next turn")
   for _ in 0..8 {
     tab.pointer_down()
@@ -138,7 +126,7 @@ test "nor does clicking on where Next turn was" {
 }
 
 test "a finished planet is left once the player agrees, and an untouched one at once" {
-  tab = open_before_last_turn()
+  tab = open_after(:open_sky, [moor(0, 0, :farm)] + passes(39))
   pass_turns(tab, 1)
   wait(2s)
   tab.click("Another planet")
@@ -153,7 +141,7 @@ test "a finished planet is left once the player agrees, and an untouched one at 
 }
 
 test "the result doesn't open on top of a question" {
-  tab = open_before_last_turn()
+  tab = open_after(:open_sky, [moor(0, 0, :farm)] + passes(39))
   pass_turns(tab, 1)
   tab.click("Start over")
   wait(3s)
