@@ -4,7 +4,7 @@ import test_tabs { BrowserTab, css, wait }
 import ./picture/layout { Point, spot_at }
 import ./player {
   board, book_after, card, choose_voyage, click_here, described_sky, figures, load, look_later,
-  open_game, pixel_of, point, saved_book, tap_tile,
+  open_game, outlook, pixel_of, point, press_all, saved_book, scale_of, tap_tile,
 }
 import ./rules/future { Future }
 import ./rules/game { Move }
@@ -12,8 +12,6 @@ import ./rules/sky { Spot, all_spots }
 import ./wording
 
 with test_tabs
-
-fn outlook(tab: BrowserTab) -> Text { tab.texts(css(".outlook"))[0] }
 
 fn turn_wheel(tab: BrowserTab, pixels: F64) {
   tab.scroll_by(board(), 0.0, pixels)
@@ -72,8 +70,8 @@ fn scroll_page(tab: BrowserTab, pixels: F64) {
 // The tile in view that's under a point of the window.
 fn tile_under(tab: BrowserTab, mouse: Point) -> Spot? {
   box = tab.bounding_box(board())
-  scale = layout.width / box.width
-  spot_at(Point { x: (mouse.x - box.x) * scale, y: (mouse.y - box.y) * scale })
+  scale = scale_of(tab)
+  spot_at(Point { x: (mouse.x - box.x) / scale, y: (mouse.y - box.y) / scale })
 }
 
 // Today's tile, if the card describes a new farm.
@@ -151,8 +149,7 @@ test "an aim that the keys have outlasts a scroll by Tab, with the mouse left on
   point(tab, 1, 1)
   tab.press("left")
   was = tab.bounding_box(board())
-  tab.press("tab")
-  tab.press("tab")
+  press_all(tab, "tab tab")
   wait(500ms)
   expect tab.bounding_box(board()) != was
   expect card(tab)[..2] == ["New farm", "In band 2, tile 1, door north"]

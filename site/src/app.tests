@@ -1,4 +1,4 @@
-import test_tabs { TestColor, css, open_blank_tab, wait }
+import test_tabs { TestColor, css, wait }
 import ./player {
   click_tile, color_of_tile, described_sky, figures, open_game, pass_turns, point, tap_tile,
 }
@@ -95,10 +95,7 @@ test "the selection follows its district, which can be turned and salvaged" {
 }
 
 test "a finger aims with one tap, and moors with another on the same tile" {
-  tab = open_blank_tab()
-  tab.add_touch_screen()
-  tab.set_frame_rate(2)
-  tab.visit("/")
+  tab = open_game(has_touch_screen: true)
   tap_tile(tab, 2, 3)
   tap_tile(tab, 2, 4)
   expect figures(tab)[1] == "4" and tab.is_visible("New farm")
@@ -107,10 +104,7 @@ test "a finger aims with one tap, and moors with another on the same tile" {
 }
 
 test "or with the side panel's button, for the price that it names" {
-  tab = open_blank_tab()
-  tab.add_touch_screen()
-  tab.set_frame_rate(2)
-  tab.visit("/")
+  tab = open_game(has_touch_screen: true)
   tab.tap("Dock, 2 coins")
   tap_tile(tab, 2, 3)
   tab.tap("Moor it here for 2 coins")

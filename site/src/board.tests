@@ -1,7 +1,7 @@
 import test_tabs { css, wait }
 import ./picture/layout { place }
 import ./picture/pose { during }
-import ./player { board, figures, open_game, pass_turns }
+import ./player { board, click_here, figures, open_game, pass_turns, scale_of }
 import ./rules/logbook { Logbook }
 import ./rules/sky { column_count }
 import ./wording
@@ -14,7 +14,7 @@ test "at any moment of a turn, a click or a tap picks the district that's drawn 
   set_time_limit(120s)
   is_finger = each(false, true)
   tab = open_game()
-  scale = tab.bounding_box(board()).width / layout.width
+  scale = scale_of(tab)
   var game = Logbook {}.game()
   for step in 0..25 {
     report = game.end_turn()
@@ -31,8 +31,7 @@ test "at any moment of a turn, a click or a tap picks the district that's drawn 
       tab.finger_up()
     } else {
       tab.point_at(board(), at.x * scale, at.y * scale)
-      tab.pointer_down()
-      tab.pointer_up()
+      click_here(tab)
     }
 
     spot = game.sky.find(piece.district.id) else panic("no district is lost")

@@ -2,7 +2,7 @@
 import test_tabs { BrowserTab, TestColor, wait }
 import ./picture/layout { Point, middle_of, place }
 import ./player {
-  board, click_tile, gold_farm, look_later, moor, open_after, pass_turns, passes, point,
+  board, click_tile, gold_farm, look_later, moor, open_after, pass_turns, passes, point, scale_of,
 }
 import ./rules/district { Good }
 import ./rules/game { Move }
@@ -32,7 +32,7 @@ const grain = 0.75
 
 // The digits in a strip of the canvas that runs to the right from `left`.
 fn read_digits(tab: BrowserTab, left: Point, width: F64, is_ink: fn(TestColor) -> Bool) -> Text {
-  scale = tab.bounding_box(board()).width / layout.width
+  scale = scale_of(tab)
   var digits = "", mark = Print()
   for x in 0..(width / grain).to_int_clamped(1, 100) {
     column = List.filled_by(18, y => {
@@ -152,7 +152,7 @@ test "the storm's tag can be read when there's a meeting's tag beside it" {
 // The number on the tag at the door that's north of this tile, and the way that its arrow points.
 fn shipment_shown(tab: BrowserTab, row: Int, column: Int) -> (Text, Text) {
   door = place(F64(row) - 0.5, F64(column))
-  scale = tab.bounding_box(board()).width / layout.width
+  scale = scale_of(tab)
   is_wide_below = tab.color_at(board(), (door.x - 13.5) * scale, (door.y + 3.0) * scale).g < 110
   is_wide_above = tab.color_at(board(), (door.x - 13.5) * scale, (door.y - 3.0) * scale).g < 110
   (

@@ -1,11 +1,10 @@
 // Building from a later turn's view.
-import json
-import test_tabs { BrowserTab, css, open_blank_tab, wait }
+import test_tabs { BrowserTab, css, wait }
 import ./player {
   banner, board, book_after, card, choose_voyage, click_tile, color_of_tile, described_sky, figures,
-  gold_farm, look_later, moor, open_after, open_game, pass_turns, passes, point, tap_tile,
+  gold_farm, look_later, moor, open_after, open_game, outlook, pass_turns, passes, point, press_all,
+  saved_book, tap_tile,
 }
-import ./rules/logbook { Logbook }
 
 with test_tabs
 
@@ -42,10 +41,7 @@ test "a farm that's aimed at a later turn is moored today, where its band will c
 test "Enter moors from the view, and so does a second tap, or the side panel's button" {
   set_time_limit(120s)
   way = each("Enter", "tap", "button")
-  tab = open_blank_tab()
-  if way != "Enter" { tab.add_touch_screen() }
-  tab.set_frame_rate(2)
-  tab.visit("/")
+  tab = open_game(has_touch_screen: way != "Enter")
   look_later(tab, 5)
   if way == "Enter" { tab.press("left") } else { tap_tile(tab, 2, 6) }
   expect figures(tab)[1] == "4" and tab.is_visible("Today's tile is band 3, tile 2.")
@@ -71,8 +67,7 @@ test "the coins that are in the view can't be spent" {
   click_tile(tab, 2, 10)
   tab.click("Turn door (−1)")
   expect figures(tab)[1] == "0" and banner(tab)[1] == "4 of 4 stars, 17 coins"
-  expect json.decode<Logbook>(tab.stored(:local, "sliding-clouds") else "")
-    == book_after(:charter(:first_harvest), [gold_farm])
+  expect saved_book(tab) == book_after(:charter(:first_harvest), [gold_farm])
 }
 
 test "a farm that the storm would throw is shown where it lands, and the page says so" {
@@ -89,9 +84,8 @@ test "a farm that the storm would throw is shown where it lands, and the page sa
     "In store on turn 1: 2 of 8 food",
     "Counted from today, turn 0.",
   ]
-  expect tab.texts(css(".outlook")) == [
-    "With this farm, no stars get charted: no observatory gathers three lenses in a clear band.",
-  ]
+  expect outlook(tab)
+    == "With this farm, no stars get charted: no observatory gathers three lenses in a clear band."
 
   // Its door is drawn in the southern band, and not in the one that's pointed at.
   wait(1s)
@@ -210,7 +204,7 @@ test "what's seen while aiming is what passing gives, for a town that's all buil
     click_tile(tab, row, column)
   }
 
-  for key in ["1", "r"] { tab.press(key) }
+  press_all(tab, "1 r")
   point(tab, 1, 8)
   (foreseen, tally) = (districts_shown(tab), banner(tab)[1])
   click_tile(tab, 1, 8)

@@ -1,6 +1,7 @@
 import test_tabs { BrowserTab, becomes_true, css, wait }
 import ./player {
   banner, board, click_tile, described_sky, gold_farm, look_later, moor, open_after, passes, point,
+  press_all,
 }
 
 with test_tabs
@@ -19,7 +20,7 @@ fn is_in_panel(tab: BrowserTab, target: Str) -> Bool {
 
 test "a forecast that's too long for the side panel can be scrolled from the keyboard" {
   tab = open_above_docks()
-  for key in ["3", "left", "left"] { tab.press(key) }
+  press_all(tab, "3 left left")
   expect tab.is_visible("New dock") and not is_in_panel(tab, css(".events li:last-child"))
   tab.press_in("Start over", "tab")
   tab.press("end")
@@ -34,7 +35,7 @@ test "either the keys or the mouse alone can read to the end of any forecast" {
     tab.click("Dock, 2 coins")
     if is_moored { click_tile(tab, 2, 5) } else { point(tab, 2, 5) }
   } else {
-    for key in ["3", "left", "left"] { tab.press(key) }
+    press_all(tab, "3 left left")
     if is_moored { tab.press("enter") }
   }
 
@@ -77,7 +78,7 @@ test "a picked district's forecast counts from today, and choosing a line views 
 test "a line that's chosen by the keys keeps its district and the focus, later in a game too" {
   tab = open_after(:charter(:far_fields), [moor(3, 4, :farm)] + passes(2))
   look_later(tab, 1)
-  for key in ["left", "down", "left", "left"] { tab.press(key) }
+  press_all(tab, "left down left left")
   line = "in 4 Meets a dock, gives 2 food"
   tab.press_in(line, "enter")
   expect banner(tab)[0] == "Looking ahead to turn 6" and tab.is_focused(line)

@@ -2,7 +2,7 @@
 import test_tabs { BrowserTab, css, role, wait }
 import ./player {
   banner, board, book_after, choose_voyage, color_of_tile, described_sky, figures, gold_farm, load,
-  look_later, moor, open_after, open_game, pass_turns, passes, point,
+  look_later, moor, open_after, open_game, outlook, pass_turns, passes, point,
 }
 
 with test_tabs
@@ -18,7 +18,7 @@ test "the keys look ahead and back, and today stays as it is" {
   expect banner(tab) == ["Looking ahead to turn 5", "0 of 4 stars, 4 coins"]
   expect tab.texts(css(".figures dt")) == ["Stars now", "Coins now", "Turn now"]
   expect figures(tab) == ["0 / 4", "4", "0 / 30"] and tab.is_disabled("Undo")
-  expect tab.texts(css(".outlook")) == ["As things stand, no stars get charted: no food is grown."]
+  expect outlook(tab) == "As things stand, no stars get charted: no food is grown."
   expect tab.stored(:local, "sliding-clouds") is none
   for _ in 0..6 { tab.press("[") }
   expect described_sky(tab) == today and banner(tab).is_empty()

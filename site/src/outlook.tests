@@ -1,7 +1,7 @@
 import test_tabs { css, wait }
 import ./player {
   book_after, choose_voyage, click_tile, color_of_tile, figures, gold_farm, load, open_after,
-  open_game, pass_turns, passes, point,
+  open_game, outlook, pass_turns, passes, point,
 }
 import ./rules/game { Move }
 import ./rules/sky { Spot }
@@ -34,18 +34,17 @@ test "a door that faces away meets nobody" {
   tab = open_game()
   tab.click("Door south")
   point(tab, 2, 3)
-  expect tab.texts(css(".outlook"))
-    == ["With this farm, no stars get charted: no home gets to eat."]
+  expect outlook(tab) == "With this farm, no stars get charted: no home gets to eat."
   expect not tab.has_text(css(".inspector"), "gives")
 }
 
 test "the outlook counts the district that's being aimed, and then the one that's moored" {
   tab = open_game()
-  expect tab.texts(css(".outlook")) == ["As things stand, no stars get charted: no food is grown."]
+  expect outlook(tab) == "As things stand, no stars get charted: no food is grown."
   point(tab, 2, 8)
-  expect tab.texts(css(".outlook")) == ["With this farm, you finish on turn 14."]
+  expect outlook(tab) == "With this farm, you finish on turn 14."
   click_tile(tab, 2, 8)
-  expect tab.texts(css(".outlook")) == ["As things stand, you finish on turn 14."]
+  expect outlook(tab) == "As things stand, you finish on turn 14."
 }
 
 test "the storm's next throw is foretold" {
@@ -81,13 +80,12 @@ test "a forecast with no meetings looks no further than the end of the game" {
 test "the reason for no stars follows the town as it's built, and goes once there are some" {
   tab = open_game()
   choose_voyage(tab, "The Ferry")
-  expect tab.texts(css(".outlook")) == ["As things stand, no stars get charted: no food is grown."]
+  expect outlook(tab) == "As things stand, no stars get charted: no food is grown."
   click_tile(tab, 4, 3)
-  expect tab.texts(css(".outlook"))
-    == ["As things stand, no stars get charted: no home gets to eat."]
+  expect outlook(tab) == "As things stand, no stars get charted: no home gets to eat."
   tab.click("Dock, 2 coins")
   point(tab, 3, 6)
-  expect tab.texts(css(".outlook")) == ["With this dock, you finish on turn 22."]
+  expect outlook(tab) == "With this dock, you finish on turn 22."
 }
 
 test "the reason counts the district that's being aimed, and the side that its door is on" {
@@ -95,28 +93,25 @@ test "the reason counts the district that's being aimed, and the side that its d
   choose_voyage(tab, "Two Doors")
   tab.click("Home, 5 coins")
   point(tab, 2, 10)
-  expect tab.texts(css(".outlook"))
-    == ["With this home, no stars get charted: no lens reaches an observatory."]
+  expect outlook(tab) == "With this home, no stars get charted: no lens reaches an observatory."
   tab.press("r")
-  expect tab.texts(css(".outlook"))
-    == ["With this home, no stars get charted: no home gets to eat."]
+  expect outlook(tab) == "With this home, no stars get charted: no home gets to eat."
 }
 
 test "an open sky gives its reason too" {
   tab = open_game()
   choose_voyage(tab, "Open Sky")
-  expect tab.texts(css(".outlook")) == ["As things stand, you end with 0 stars: no food is grown."]
+  expect outlook(tab) == "As things stand, you end with 0 stars: no food is grown."
 }
 
 // The farm is salvaged after its first pass, which feeds the stars of turns 9, 10 and 13.
 test "a reason appears once the last star has been charted, and doesn't move the buttons" {
   salvage = Move.salvage(Spot { row: 2, column: 5 })
   tab = open_after(:charter(:first_harvest), [gold_farm] + passes(9) + [salvage] + passes(3))
-  expect tab.texts(css(".outlook")) == ["As things stand, time runs out at 3 stars."]
+  expect outlook(tab) == "As things stand, time runs out at 3 stars."
   button = tab.bounding_box("Next turn")
   pass_turns(tab, 1)
-  expect tab.texts(css(".outlook")) == [
-    "As things stand, time runs out at 3 stars: no observatory gathers three lenses in a clear band.",
-  ]
+  expect outlook(tab)
+    == "As things stand, time runs out at 3 stars: no observatory gathers three lenses in a clear band."
   expect tab.bounding_box("Next turn") == button
 }

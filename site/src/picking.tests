@@ -1,10 +1,10 @@
 // The card keeps to the district that was chosen, and its buttons change no other.
 import random
-import test_tabs { BrowserTab, css }
+import test_tabs { BrowserTab }
 import ./player {
   banner, board, book_after, card, choose_voyage, click_here, click_tile, described_sky, figures,
-  gold_farm, load, look_later, moor, move_off_board, open_after, open_game, pixel_of, point,
-  press_all, saved_book,
+  gold_farm, load, look_later, moor, move_off_board, open_after, open_game, outlook, pixel_of,
+  point, press_all, saved_book,
 }
 import ./rules/future { Future }
 import ./rules/game { Game, Move }
@@ -45,10 +45,10 @@ test "Turn door keeps to its home, though that changes the winning turn that's i
   tab_to(tab, turn_door)
   tab.press("enter")
   expect card(tab)[..3] == ["Home", "In band 2, tile 3, door north", today]
-  expect tab.texts(css(".outlook")) == ["As things stand, you finish on turn 17."]
+  expect outlook(tab) == "As things stand, you finish on turn 17."
   tab.press("enter")
   expect card(tab)[..3] == ["Home", "In band 2, tile 5, door south", today]
-  expect tab.texts(css(".outlook")) == ["As things stand, you finish on turn 14."]
+  expect outlook(tab) == "As things stand, you finish on turn 14."
   expect figures(tab)[1] == "1"
 }
 

@@ -8,8 +8,9 @@ import ./rules/logbook { Logbook, Voyage }
 import ./rules/sky { Spot }
 
 // Frames are slow to draw without a GPU, so the tests ask for few.
-pub fn open_game() -> BrowserTab {
+pub fn open_game(has_touch_screen: Bool = false) -> BrowserTab {
   tab = open_blank_tab()
+  if has_touch_screen { tab.add_touch_screen() }
   tab.set_frame_rate(2)
   tab.visit("/")
   tab
@@ -49,6 +50,9 @@ pub fn saved_book(tab: BrowserTab) -> Logbook {
 
 pub fn board() -> Text { css(".board > canvas") }
 
+// The screen's pixels to one of the picture's units.
+pub fn scale_of(tab: BrowserTab) -> F64 { tab.bounding_box(board()).width / layout.width }
+
 // Where a tile's middle is on the screen's canvas, once it's moved by some of the picture's units.
 pub fn pixel_of(
   tab: BrowserTab,
@@ -58,7 +62,7 @@ pub fn pixel_of(
   down: F64 = 0.0,
 ) -> (F64, F64) {
   middle = middle_of(Spot { row, column })
-  scale = tab.bounding_box(board()).width / layout.width
+  scale = scale_of(tab)
   ((middle.x + right) * scale, (middle.y + down) * scale)
 }
 
@@ -66,6 +70,8 @@ pub fn point(tab: BrowserTab, row: Int, column: Int) {
   (x, y) = pixel_of(tab, row, column)
   tab.point_at(board(), x, y)
 }
+
+pub fn move_off_board(tab: BrowserTab) { tab.hover(css("h1")) }
 
 // Clicks without moving the mouse.
 pub fn click_here(tab: BrowserTab) {
@@ -104,6 +110,11 @@ pub fn figures(tab: BrowserTab) -> List<Text> { tab.texts(css(".figures dd")) }
 
 pub fn card(tab: BrowserTab) -> List<Text> { tab.texts(css(".inspector :is(h3, p)")) }
 
+pub fn outlook(tab: BrowserTab) -> Text {
+  [sentence] = tab.texts(css(".outlook")) else panic("the page has one outlook")
+  sentence
+}
+
 pub fn described_sky(tab: BrowserTab) -> Text { tab.name_of(board()) }
 
 pub fn choose_voyage(tab: BrowserTab, title: Str) {
@@ -121,5 +132,3 @@ pub fn look_later(tab: BrowserTab, turns: Int) {
 
 // What's said of the later turn that's in view, which is nothing if today is.
 pub fn banner(tab: BrowserTab) -> List<Text> { tab.texts(css(".banner [role=status] p")) }
-
-pub fn move_off_board(tab: BrowserTab) { tab.hover(css("h1")) }

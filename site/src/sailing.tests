@@ -2,7 +2,7 @@
 import test_tabs { BrowserTab, css, wait }
 import ./player {
   banner, choose_voyage, click_tile, color_of_tile, described_sky, figures, look_later, moor,
-  open_after, open_game, pass_turns, passes, point,
+  open_after, open_game, outlook, pass_turns, passes, point, press_all,
 }
 
 with test_tabs
@@ -117,7 +117,7 @@ test "a sail that's hoisted from the view is hoisted today" {
 test "one that's hoisted by the keys keeps its card and the focus, though the view moves it" {
   tab = open_with_farms()
   look_later(tab, 1)
-  for key in ["left", "up"] { tab.press(key) }
+  press_all(tab, "left up")
   expect tab.is_visible("In band 2, tile 7, door north")
   tab.press_in(hoist, "enter")
   expect tab.is_visible("In band 3, tile 7, door north") and tab.is_focused(hoist)
@@ -142,11 +142,10 @@ test "a sail takes two observatories and a dock to the clear band, as the outloo
     + [moor(1, 3, :dock)]
     + [4, 5].map(column => moor(1, column, :observatory, facing: :south))
   tab = open_after(:charter(:long_throw), moves)
-  expect tab.has_text(css(".outlook"), "no stars get charted")
-    and tab.count(css(".marks .star")) == 0
+  expect outlook(tab).contains("no stars get charted") and tab.count(css(".marks .star")) == 0
   hoist_on(tab, 1, 3)
   expect coins(tab) == "2"
-  expect tab.texts(css(".outlook")) == ["As things stand, you finish on turn 13."]
+  expect outlook(tab) == "As things stand, you finish on turn 13."
   marks = tab.texts(css(".marks .star"))
   expect marks.first() == "A star on turn 10" and marks.last() == "A star on turn 13"
   pass_turns(tab, 1)

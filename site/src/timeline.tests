@@ -1,8 +1,8 @@
-import test_tabs { BrowserTab, css, open_blank_tab, wait }
+import test_tabs { BrowserTab, css, wait }
 import ./picture/layout { bands_top }
 import ./player {
   banner, board, book_after, choose_voyage, figures, gold_farm, load, look_later, open_after,
-  open_game, pass_turns, passes, point,
+  open_game, pass_turns, passes, point, scale_of,
 }
 
 with test_tabs
@@ -57,11 +57,8 @@ test "a click on a mark views its turn, and a drag goes on from there" {
 }
 
 test "a finger chooses a turn on a phone, and steps from it" {
-  tab = open_blank_tab()
-  tab.add_touch_screen()
-  tab.set_frame_rate(2)
+  tab = open_game(has_touch_screen: true)
   tab.resize(360, 740)
-  tab.visit("/")
   tab.finger_down(slider, offset_of(tab, css(".marks .gold")), 22.0)
   tab.finger_up()
   expect banner(tab)[0] == "Looking ahead to turn 14"
@@ -106,5 +103,5 @@ test "the board, the timeline and today's figures fit together, and the banner c
   }
 
   expect banner(tab).size == 3
-  expect tab.bounding_box(css(".banner")).height <= bands_top * canvas.width / layout.width
+  expect tab.bounding_box(css(".banner")).height <= bands_top * scale_of(tab)
 }

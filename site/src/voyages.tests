@@ -1,14 +1,14 @@
 import test_tabs { BrowserTab, css, role, wait }
 import ./player {
-  board, book_after, choose_voyage, click_tile, described_sky, figures, load, moor, open_after,
-  open_game, pass_turns, passes,
+  board, book_after, choose_voyage, click_here, click_tile, described_sky, figures, load, moor,
+  open_after, open_game, pass_turns, passes, scale_of,
 }
 
 with test_tabs
 
 // Whether each of the Kite's four stars is lit on the canvas.
 fn lit_stars(tab: BrowserTab) -> List<Bool> {
-  scale = tab.bounding_box(board()).width / 1100.0
+  scale = scale_of(tab)
   [(735.0, 96.8), (830.0, 26.4), (885.0, 44.0), (865.0, 88.0)].map(
     ((x, y)) => tab.color_at(board(), x * scale, y * scale).r > 230
   )
@@ -118,8 +118,7 @@ test "nor does clicking on where Next turn was" {
   tab = open_after(:open_sky, [moor(0, 0, :farm)] + passes(39))
   tab.hover("Next turn")
   for _ in 0..8 {
-    tab.pointer_down()
-    tab.pointer_up()
+    click_here(tab)
     wait(500ms)
     expect figures(tab) == ["0", "20", "40 / 40"]
   }
