@@ -1,10 +1,11 @@
-// A click moors where the card and the outlook say.
+// Where the aim is, and when a click or a tap moors there.
 import random
 import test_tabs { BrowserTab, css, wait }
 import ./picture/layout { Point, spot_at }
 import ./player {
-  board, book_after, card, choose_voyage, click_here, described_sky, figures, load, look_later,
-  open_game, outlook, pixel_of, point, press_all, saved_book, scale_of, tap_tile,
+  board, book_after, card, choose_voyage, click_here, click_tile, described_sky, figures, load,
+  look_later, moor, open_after, open_game, outlook, pixel_of, point, press_all, saved_book,
+  scale_of, tap_tile,
 }
 import ./rules/future { Future }
 import ./rules/game { Move }
@@ -12,6 +13,40 @@ import ./rules/sky { Spot, all_spots }
 import ./wording
 
 with test_tabs
+
+test "a click moors a district, and a second click doesn't pay twice" {
+  tab = open_game()
+  tab.click("Dock, 2 coins")
+  click_tile(tab, 2, 3)
+  click_tile(tab, 2, 3)
+  expect figures(tab)[1] == "2"
+  expect described_sky(tab).contains("Dock in band 3, tile 4.")
+}
+
+test "a finger aims with one tap, and moors with another on the same tile" {
+  tab = open_game(has_touch_screen: true)
+  tap_tile(tab, 2, 3)
+  tap_tile(tab, 2, 4)
+  expect figures(tab)[1] == "4" and tab.is_visible("New farm")
+  tap_tile(tab, 2, 4)
+  expect figures(tab)[1] == "0" and described_sky(tab).contains("Farm in band 3, tile 5.")
+}
+
+test "or with the side panel's button, for the price that it names" {
+  tab = open_game(has_touch_screen: true)
+  tab.tap("Dock, 2 coins")
+  tap_tile(tab, 2, 3)
+  tab.tap("Moor it here for 2 coins")
+  expect figures(tab)[1] == "2" and described_sky(tab).contains("Dock in band 3, tile 4.")
+}
+
+test "the aim wraps round the planet, and stops at the pole" {
+  tab = open_game()
+  press_all(tab, "3 up up up up right right right right right right")
+  expect tab.is_visible("New dock") and tab.is_visible("In band 1, tile 1, doors north and south")
+  tab.press("escape")
+  expect tab.is_visible("Moor a dock")
+}
 
 fn turn_wheel(tab: BrowserTab, pixels: F64) {
   tab.scroll_by(board(), 0.0, pixels)
@@ -171,4 +206,18 @@ test "a tap that follows a right click goes by where the finger is" {
   tab.right_click(board())
   tap_tile(tab, 2, 3)
   expect card(tab)[..2] == ["New farm", "In band 3, tile 4, door south"] and figures(tab)[1] == "4"
+}
+
+test "once the keys have picked a district, a click on an empty tile only brings the aim there" {
+  tab = open_after(:charter(:heavy_weather), [moor(1, 1, :farm), moor(1, 2, :home)])
+  point(tab, 1, 3)
+  press_all(tab, "left enter")
+  if each(false, true) { tab.scroll_by(board(), 0.0, -100.0) }
+  click_here(tab)
+  expect card(tab)[..2] == ["New farm", "In band 2, tile 4, door north"] and figures(tab)[1] == "15"
+
+  // With nothing aimed at or picked, there's no other tile for it to mean.
+  tab.press("escape")
+  click_here(tab)
+  expect figures(tab)[1] == "11"
 }

@@ -1,10 +1,19 @@
+// What the card says, and reading and choosing the lines of its forecast.
 import test_tabs { BrowserTab, becomes_true, css, wait }
 import ./player {
-  banner, board, click_tile, described_sky, gold_farm, look_later, moor, open_after, passes, point,
-  press_all,
+  banner, board, click_tile, described_sky, gold_farm, look_later, moor, open_after, open_game,
+  passes, point, press_all,
 }
 
 with test_tabs
+
+test "pointing at the wrong climate gives a warning" {
+  tab = open_game()
+  point(tab, 1, 0)
+  expect tab.texts(css(".caution")) == ["It's idle in a sheltered band. It needs a sunlit one."]
+  point(tab, 2, 0)
+  expect tab.count(css(".caution")) == 0
+}
 
 // Docks all but fill the fourth band, so a new one in the third would meet them turn after turn.
 fn open_above_docks() -> BrowserTab {

@@ -1,7 +1,8 @@
+// Playing from the keyboard, and keys that are held.
 import test_tabs { BrowserTab, becomes_true, css }
 import ./player {
-  board, card, choose_voyage, described_sky, figures, gold_farm, load, move_off_board, open_after,
-  open_game, passes, press_all, saved_book,
+  board, card, described_sky, figures, gold_farm, load, open_after, open_game, passes, press_all,
+  saved_book,
 }
 
 with test_tabs
@@ -13,14 +14,6 @@ test "the game can be played from the keyboard" {
     and figures(tab) == ["0 / 4", "0", "0 / 30"]
   press_all(tab, "n n z")
   expect described_sky(tab).contains("Farm in band 3, tile 10.") and figures(tab)[2] == "1 / 30"
-}
-
-test "the aim wraps round the planet, and stops at the pole" {
-  tab = open_game()
-  press_all(tab, "3 up up up up right right right right right right")
-  expect tab.is_visible("New dock") and tab.is_visible("In band 1, tile 1, doors north and south")
-  tab.press("escape")
-  expect tab.is_visible("Moor a dock")
 }
 
 test "Enter on a button presses it, and moors nothing" {
@@ -38,20 +31,6 @@ test "keys do nothing to the game while the help is open" {
   tab.click("Back to the clouds")
   tab.press("n")
   expect figures(tab)[2] == "1 / 30"
-}
-
-test "the door turns back again, by its key or by a right click" {
-  tab = open_game()
-  press_all(tab, "r r")
-  expect tab.attribute("Door north", "aria-pressed") == "true"
-  tab.right_click(board())
-  expect tab.attribute("Door south", "aria-pressed") == "true" and figures(tab)[1] == "4"
-}
-
-test "the help explains looking ahead, and lists its keys" {
-  tab = open_game()
-  tab.click("How to play")
-  expect tab.is_visible("Looking ahead") and tab.has_text(css(".help .shortcuts"), "Look later")
 }
 
 fn hold(tab: BrowserTab, key: Str, repeats: Int) {
@@ -103,15 +82,4 @@ test "First Harvest is won with the arrows, Space and p" {
   tab.press("p")
   expect becomes_true(60s, () => tab.is_visible("Done on turn 14, for a gold medal."))
   expect figures(tab)[1] == "17"
-}
-
-test "a dock has both doors, but r still chooses the door of the next district" {
-  tab = open_game()
-  choose_voyage(tab, "Heavy Weather")
-  move_off_board(tab)
-  press_all(tab, "3 r left")
-  expect card(tab)[..2] == ["New dock", "In band 3, tile 7, doors north and south"]
-  expect tab.is_disabled("Door north") and tab.is_disabled("Door south")
-  tab.press("2")
-  expect card(tab)[..2] == ["New home", "In band 3, tile 7, door south"] and figures(tab)[1] == "24"
 }

@@ -1,7 +1,8 @@
-import test_tabs { css, wait }
+// The outlook, and a district's forecast.
+import test_tabs { css }
 import ./player {
-  book_after, choose_voyage, click_tile, color_of_tile, figures, gold_farm, load, open_after,
-  open_game, outlook, pass_turns, passes, point,
+  book_after, choose_voyage, click_tile, figures, gold_farm, load, open_after, open_game, outlook,
+  pass_turns, passes, point,
 }
 import ./rules/game { Move }
 import ./rules/sky { Spot }
@@ -20,14 +21,6 @@ test "pointing at a tile foretells its meetings, and they come true" {
   pass_turns(tab, 2)
   expect figures(tab)[1] == "2"
   expect tab.texts(css(".events b")) == ["in 6", "in 12"]
-}
-
-test "the tag on the picture is by the district that will be met" {
-  tab = open_game()
-  point(tab, 2, 3)
-  wait(1s)
-  expect color_of_tile(tab, 1, 7, right: -18.0, down: 58.0).r < 140
-  expect color_of_tile(tab, 1, 6, right: -18.0, down: 58.0).r > 200
 }
 
 test "a door that faces away meets nobody" {

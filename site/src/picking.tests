@@ -1,21 +1,36 @@
-// The card keeps to the district that was chosen, and its buttons change no other.
+// Picking a district. The card then keeps to it, and its buttons change no other.
 import random
-import test_tabs { BrowserTab }
+import test_tabs { BrowserTab, css, wait }
+import ./picture/layout { place }
+import ./picture/pose { during }
 import ./player {
   banner, board, book_after, card, choose_voyage, click_here, click_tile, described_sky, figures,
-  gold_farm, load, look_later, moor, move_off_board, open_after, open_game, outlook, pixel_of,
-  point, press_all, saved_book,
+  gold_farm, load, look_later, moor, move_off_board, open_after, open_game, outlook, pass_turns,
+  pixel_of, point, press_all, saved_book, scale_of,
 }
 import ./rules/future { Future }
 import ./rules/game { Game, Move }
 import ./rules/logbook { Logbook }
-import ./rules/sky { Spot, all_spots }
+import ./rules/sky { Spot, all_spots, column_count }
 import ./wording
 
 with test_tabs
 
 const salvage = "Salvage (+2)"
 const turn_door = "Turn door (−1)"
+
+test "the selection follows its district, which can be turned and salvaged" {
+  tab = open_game()
+  tab.click("Door south")
+  click_tile(tab, 2, 11)
+  pass_turns(tab, 2)
+  expect tab.is_visible("In band 3, tile 2, door south") and tab.is_visible("In store: 4 of 8 food")
+  tab.click("Salvage (+2)")
+  expect figures(tab)[1] == "2" and not described_sky(tab).contains("Farm")
+  click_tile(tab, 1, 4)
+  tab.click("Turn door (−1)")
+  expect figures(tab)[1] == "1" and tab.is_visible("In band 2, tile 5, door north")
+}
 
 fn tab_to(tab: BrowserTab, button: Str) {
   for _ in 0..20 {
@@ -156,20 +171,6 @@ test "what Enter moors is followed through a throw, and the arrow keys go on fro
   expect card(tab)[..2] == ["New farm", "In band 4, tile 7, door north"]
 }
 
-test "once the keys have picked a district, a click on an empty tile only brings the aim there" {
-  tab = open_after(:charter(:heavy_weather), [moor(1, 1, :farm), moor(1, 2, :home)])
-  point(tab, 1, 3)
-  press_all(tab, "left enter")
-  if each(false, true) { tab.scroll_by(board(), 0.0, -100.0) }
-  click_here(tab)
-  expect card(tab)[..2] == ["New farm", "In band 2, tile 4, door north"] and figures(tab)[1] == "15"
-
-  // With nothing aimed at or picked, there's no other tile for it to mean.
-  tab.press("escape")
-  click_here(tab)
-  expect figures(tab)[1] == "11"
-}
-
 test "a pick outlasts another tab's turn, but not its change of charter" {
   (first, second) = (open_game(), open_game())
   press_all(first, "left up enter")
@@ -222,4 +223,51 @@ test "giving the focus to a line of a forecast picks its district" {
   tab.focus("in 5 Meets a home, gives 6 food")
   tab.press("n")
   expect card(tab)[..2] == ["Farm", "In band 3, tile 10, door north"]
+}
+
+// Each turn of the first charter is caught at a different moment, and a different district is
+// picked, off its center. They slide both ways and round the edge, and the storm throws the dock.
+test "at any moment of a turn, a click or a tap picks the district that's drawn there" {
+  set_time_limit(120s)
+  is_finger = each(false, true)
+  tab = open_game()
+  scale = scale_of(tab)
+  var game = Logbook {}.game()
+  for step in 0..25 {
+    report = game.end_turn()
+    pass_turns(tab, 1)
+    milliseconds = (750 + 170 * step) % 900
+    wait(Duration.from_ms(milliseconds))
+    pieces = during(report, game.sky, game.turn, F64(milliseconds) / 1000.0).pieces
+    piece = pieces[(4 + step) % pieces.size]
+    offset = 0.35 * F64(step % 3 - 1)
+    column = (piece.column + offset + 0.5).floor_mod(F64(column_count)) - 0.5
+    at = place(piece.row + offset, column)
+    if is_finger {
+      tab.finger_down(board(), at.x * scale, at.y * scale)
+      tab.finger_up()
+    } else {
+      tab.point_at(board(), at.x * scale, at.y * scale)
+      click_here(tab)
+    }
+
+    spot = game.sky.find(piece.district.id) else panic("no district is lost")
+    expect tab.texts(css(".inspector hgroup > *"))
+      == [piece.district.kind.label, "In {wording.place(spot)}, {wording.doors(piece.district)}"]
+    expect figures(tab)[1] == "4"
+  }
+}
+
+// The observatory slides from tile 5 to tile 7, and has hardly begun to.
+test "a click on a district that's still sliding picks it, and only one on open cloud moors" {
+  tab = open_game()
+  pass_turns(tab, 1)
+  wait(100ms)
+  click_tile(tab, 0, 4)
+  expect figures(tab)[1] == "4"
+  expect tab.is_visible("In band 1, tile 7, door south")
+
+  // Open cloud beside it can still be built on.
+  click_tile(tab, 0, 3)
+  expect described_sky(tab).contains("Farm in band 1, tile 4.")
 }

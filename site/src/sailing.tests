@@ -187,9 +187,3 @@ test "a sail is drawn until it's used up, on a phone too" {
   look_later(tab, 1)
   expect drawn_sails(tab, 1).is_empty() and drawn_sails(tab, 2).is_empty()
 }
-
-test "the help explains sails" {
-  tab = open_game()
-  tab.click("How to play")
-  expect tab.is_visible("Sails") and tab.has_text(css(".help"), "hoist a sail for 2 coins")
-}

@@ -39,7 +39,7 @@ fn take_up_outside_change() {
 
 // This doesn't go through `change`, since it erases no moves and suits whichever save is newest. So
 // it's never held back or dropped.
-pub fn choose_voyage(voyage: Voyage) { @slot.change(it => it.voyage = voyage) }
+pub fn set_voyage(voyage: Voyage) { @slot.change(it => it.voyage = voyage) }
 
 // Changes the play in the logbook on show. Returns false if the change was dropped.
 pub fn change(make_change: pure fn(edit Logbook)) -> Bool {

@@ -48,7 +48,7 @@ pub fn undo() {
 // Each voyage keeps its own game, so nothing is lost by leaving one.
 pub fn set_out(voyage: Voyage) {
   start_afresh()
-  save.choose_voyage(voyage)
+  save.set_voyage(voyage)
 }
 
 // For when another game takes the place of the one on show.

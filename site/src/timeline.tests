@@ -1,3 +1,4 @@
+// The timeline's slider and its marks.
 import test_tabs { BrowserTab, css, wait }
 import ./picture/layout { bands_top }
 import ./player {

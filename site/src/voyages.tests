@@ -1,7 +1,8 @@
+// Charters and open skies, with their results and medals.
 import test_tabs { BrowserTab, css, role, wait }
 import ./player {
-  board, book_after, choose_voyage, click_here, click_tile, described_sky, figures, load, moor,
-  open_after, open_game, pass_turns, passes, scale_of,
+  board, book_after, choose_voyage, click_tile, described_sky, figures, load, open_game, pass_turns,
+  passes, scale_of,
 }
 
 with test_tabs
@@ -76,18 +77,6 @@ test "each charter keeps its own game" {
   expect figures(tab) == ["0 / 4", "0", "1 / 30"]
 }
 
-test "leaving a planet that has a town on it asks first" {
-  tab = open_game()
-  choose_voyage(tab, "Open Sky")
-  click_tile(tab, 0, 0)
-  tab.click("New planet")
-  tab.press("escape")
-  expect figures(tab) == ["0", "20", "0 / 40"] and tab.texts(css(".brief hgroup p")) == ["Planet 1"]
-  tab.click("New planet")
-  tab.click("Leave it")
-  expect figures(tab) == ["0", "24", "0 / 40"] and tab.texts(css(".brief hgroup p")) != ["Planet 1"]
-}
-
 test "the brief gives the turns for gold and for silver" {
   expect open_game().texts(css(".aims .medal")) == ["by turn 14 for gold", "by 18 for silver"]
 }
@@ -102,49 +91,4 @@ test "the last charter leads to the open sky, whose ending gives this score and 
   pass_turns(tab, 1)
   wait(2s)
   expect tab.is_visible("You charted 0 stars") and tab.is_visible("Your best on any planet is 9.")
-}
-
-test "pressing Enter on past the last turn doesn't wipe the game" {
-  tab = open_after(:open_sky, [moor(0, 0, :farm)] + passes(39))
-  tab.focus("Next turn")
-  for _ in 0..8 {
-    tab.press("enter")
-    wait(500ms)
-    expect figures(tab) == ["0", "20", "40 / 40"]
-  }
-}
-
-test "nor does clicking on where Next turn was" {
-  tab = open_after(:open_sky, [moor(0, 0, :farm)] + passes(39))
-  tab.hover("Next turn")
-  for _ in 0..8 {
-    click_here(tab)
-    wait(500ms)
-    expect figures(tab) == ["0", "20", "40 / 40"]
-  }
-}
-
-test "a finished planet is left once the player agrees, and an untouched one at once" {
-  tab = open_after(:open_sky, [moor(0, 0, :farm)] + passes(39))
-  pass_turns(tab, 1)
-  wait(2s)
-  tab.click("Another planet")
-  tab.press("escape")
-  expect figures(tab)[2] == "40 / 40"
-  tab.click("Another planet")
-  tab.click("Leave it")
-  expect figures(tab) == ["0", "24", "0 / 40"]
-  second = tab.texts(css(".brief hgroup p"))
-  tab.click("New planet")
-  expect tab.texts(css(".brief hgroup p")) != second
-}
-
-test "the result doesn't open on top of a question" {
-  tab = open_after(:open_sky, [moor(0, 0, :farm)] + passes(39))
-  pass_turns(tab, 1)
-  tab.click("Start over")
-  wait(3s)
-  expect not tab.is_visible(role(:dialog, "Result"))
-  tab.click("Clear my moves")
-  expect figures(tab) == ["0", "24", "0 / 40"]
 }

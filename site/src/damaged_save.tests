@@ -30,6 +30,39 @@ fn kept_texts(tab: BrowserTab) -> List<Text> {
 // No charter has anything to salvage there.
 const refused = Move.salvage(Spot { row: 2, column: 0 })
 
+test "a save that can't be read gives a new game" {
+  tab = open_game()
+  pass_turns(tab, 1)
+  tab.store(:local, "sliding-clouds", `{"voyage": 7`)
+  tab.reload()
+  expect figures(tab) == ["0 / 4", "4", "0 / 30"]
+}
+
+test "the player is told of a save that can't be read, and playing on doesn't erase it" {
+  tab = open_game()
+  expect tab.count(css(".unreadable")) == 0
+  damaged = `{"best_turns": [["ferry", 16]], "voyage": {"charter": "no_such_charter"}}`
+  tab.store(:local, "sliding-clouds", damaged)
+  tab.reload()
+  expect tab.texts(css(".unreadable")) == [fresh_start]
+  pass_turns(tab, 1)
+  expect tab.count(css(".unreadable")) == 0
+  expect tab.stored(:local, "sliding-clouds.unread") == damaged
+}
+
+test "a save that's stale or damaged isn't mistaken for another tab's move" {
+  tab = open_game()
+  tab.store(:local, "sliding-clouds", `{"voyage": 7`)
+  pass_turns(tab, 1)
+  tab.set_storage_full(true)
+  pass_turns(tab, 3)
+  tab.click("Undo")
+  tab.set_storage_full(false)
+  pass_turns(tab, 1)
+  tab.reload()
+  expect figures(tab)[2] == "4 / 30"
+}
+
 test "a save that becomes unreadable while the page is open isn't called a fresh start" {
   tab = open_after(:charter(:first_harvest), [gold_farm])
   pass_turns(tab, 3)
