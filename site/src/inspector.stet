@@ -25,9 +25,10 @@ pub view Inspector() {
     if hand.subject_id is some(id) {
       // Each district has its own buttons, so one that has the focus can't pass to another.
       <Card id={id} key={hand.identify(id)}/>
-    } else if (hand.cursor, hand.berth, hand.objection) is (some(spot), some(berth), some(reason)) {
-      <hgroup><h3>"Open cloud"</h3><p>"In {wording.place(spot)}"</p><Today spot={berth}/></hgroup>
-      <p class="caution">{session.explain(:moor(berth, hand.kind, hand.facing), reason)}</p>
+    } else if (hand.cursor, hand.berth, hand.objection)
+        is (some(aimed), some(today), some(reason)) {
+      <hgroup><h3>"Open cloud"</h3><p>"In {wording.place(aimed)}"</p><Today today={today}/></hgroup>
+      <p class="caution">{session.explain(:moor(today, hand.kind, hand.facing), reason)}</p>
     } else {
       <header>
         <Portrait kind={hand.kind}/>
@@ -41,53 +42,81 @@ pub view Inspector() {
   </section>
 }
 
-// A district as it is in the view, and what can be done about it today.
+// A district as it is on the turn in view, its tile on that turn, and its tile today.
+data Subject { district: District, in_view: Spot, today: Spot }
+
 view Card(id: Int) {
-  spot = outlook.shown.sky.find(id) else return
-  district = outlook.shown.sky.at(spot) else return
+  in_view = outlook.shown.sky.find(id) else return
+  district = outlook.shown.sky.at(in_view) else return
   today = outlook.planned.sky.find(id) else return
-  climate = session.game.sky.bands[spot.row].climate
-  is_new = hand.trial is not none
+  subject = Subject { district, in_view, today }
 
-  <header>
-    <Portrait kind={district.kind}/>
-    <hgroup>
-      <h3>
-        if is_new { "New {district.kind.name}" } else { {district.kind.label} }
-      </h3>
-      <p>"In {wording.place(spot)}, {wording.doors(district)}"</p>
-      <Today spot={today}/>
-    </hgroup>
-  </header>
-
-  // These come first, so that choosing a line can't slide them under the pointer.
-  if not is_new and session.is_playing and session.game.sky.bands[today.row].is_in_reach {
-    <Changes district={district} spot={today}/>
-  }
-  <Sail id={id} today={today}/>
-  if district.kind.needs is some(needed) and needed != climate {
-    <p class="caution">"It's idle in a {climate.label} band. It needs a {needed.label} one."</p>
-  }
-  if is_new { <Detours id={id}/> }
-  if looking.is_ahead {
-    <p class="stores">
-      "In store on turn {outlook.shown.turn}: {wording.stores(district).join(", ")}"
-    </p>
-  } else if not is_new {
-    <p class="stores">"In store: {wording.stores(district).join(", ")}"</p>
-  }
-  if is_new {
-    <button class="small moor" on.click={press.at_aim()}>
-      "Moor it here for {district.kind.cost} coins"
-    </button>
-  }
-  if session.is_playing { <Events id={id}/> }
+  if hand.trial is none { <MooredCard subject={subject}/> } else { <NewCard subject={subject}/> }
 }
 
-view Today(spot: Spot) {
-  if looking.is_ahead {
-    <p class="today">"Today's tile is {wording.place(spot)}."</p>
+// A district that's in the game, and what can be done about it today.
+view MooredCard(subject: Subject) {
+  Subject { district, today, .. } = subject
+
+  <Heading title={district.kind.label} subject={subject}/>
+
+  // These come first, so that choosing a line can't slide them under the pointer.
+  if session.is_playing and session.game.sky.bands[today.row].is_in_reach {
+    <MoveButtons district={district} today={today}/>
   }
+  <Sail id={district.id} today={today}/>
+  <Idleness subject={subject}/>
+  <Stores district={district}/>
+  if session.is_playing {
+    <Forecast>
+      view line(coming) { <LineButton id={district.id} coming={coming}/> }
+    </Forecast>
+  }
+}
+
+// The district that's being aimed, as it would be if it were moored.
+view NewCard(subject: Subject) {
+  district = subject.district
+
+  <Heading title="New {district.kind.name}" subject={subject}/>
+  <Idleness subject={subject}/>
+  <Detours id={district.id}/>
+  if looking.is_ahead { <Stores district={district}/> }
+  <button class="small moor" on.click={press.at_aim()}>
+    "Moor it here for {district.kind.cost} coins"
+  </button>
+  <Forecast line={Line}/>
+}
+
+view Heading(title: Str, subject: Subject) {
+  <header>
+    <Portrait kind={subject.district.kind}/>
+    <hgroup>
+      <h3>{title}</h3>
+      <p>"In {wording.place(subject.in_view)}, {wording.doors(subject.district)}"</p>
+      <Today today={subject.today}/>
+    </hgroup>
+  </header>
+}
+
+view Today(today: Spot) {
+  if looking.is_ahead {
+    <p class="today">"Today's tile is {wording.place(today)}."</p>
+  }
+}
+
+view Idleness(subject: Subject) {
+  climate = session.game.sky.bands[subject.in_view.row].climate
+
+  if subject.district.kind.needs is some(needed) and needed != climate {
+    <p class="caution">"It's idle in a {climate.label} band. It needs a {needed.label} one."</p>
+  }
+}
+
+view Stores(district: District) {
+  when = if looking.is_ahead { " on turn {outlook.shown.turn}" } else { "" }
+
+  <p class="stores">"In store{when}: {wording.stores(district).join(", ")}"</p>
 }
 
 // Today's sail may be gone by the turn that's in view.
@@ -118,7 +147,7 @@ view Detours(id: Int) {
   }
 }
 
-view Events(id: Int) {
+view Forecast(line: view(Event)) {
   live turns = min(forecast.horizon, outlook.ending.turn - session.game.turn)
 
   if outlook.events.is_empty() {
@@ -128,20 +157,7 @@ view Events(id: Int) {
   } else {
     <ol class="events" aria-label="Turns to come">
       for index, coming in outlook.events key index {
-        <li class.storm={coming.happening is :thrown(_, _)}>
-          if hand.trial is none {
-            <button
-              class="plain"
-              aria-current={session.game.turn + coming.in_turns == looking.chosen_turn}
-              on.focus={hand.follow(id)}
-              on.click={look_in(id, coming.in_turns)}
-            >
-              <Line coming={coming}/>
-            </button>
-          } else {
-            <Line coming={coming}/>
-          }
-        </li>
+        <li class.storm={coming.happening is :thrown(_, _)}>line(coming)</li>
       }
     </ol>
   }
@@ -154,47 +170,63 @@ view Line(coming: Event) {
   <b>"in {coming.in_turns}"</b>" "<span>{wording.happening(coming.happening)}</span>
 }
 
-// The cursor would stay on its tile, so the district is picked to keep its card on show.
-fn look_in(id: Int, turns: Int) {
-  hand.follow(id)
-  looking.look_at(session.game.turn + turns)
+view LineButton(id: Int, coming: Event) {
+  <PickingButton
+    id={id}
+    class="plain"
+    aria-current={session.game.turn + coming.in_turns == looking.chosen_turn}
+    on.press={looking.look_at(session.game.turn + coming.in_turns)}
+  >
+    <Line coming={coming}/>
+  </PickingButton>
 }
 
-view Changes(district: District, spot: Spot) {
-  <div class="row" on.focusin={hand.follow(district.id)}>
+view MoveButtons(district: District, today: Spot) {
+  refund = salvage_value(district.kind)
+
+  <div class="row">
     if district.kind != :dock {
-      <Change
+      <MoveButton
         id={district.id}
-        move={:turn_door(spot)}
+        move={:turn_door(today)}
         label="Turn door (−{door_cost})"
-        tip="Costs {door_cost.with_noun("coin", "coins")}"
+        data-tip="Costs {door_cost.with_noun("coin", "coins")}"
       />
     }
-    <Change
+    <MoveButton
       id={district.id}
-      move={:salvage(spot)}
-      label="Salvage (+{salvage_value(district.kind)})"
-      tip="Gives back {salvage_value(district.kind).with_noun("coin", "coins")}. Its goods are lost."
+      move={:salvage(today)}
+      label="Salvage (+{refund})"
+      data-tip="Gives back {refund.with_noun("coin", "coins")}. Its goods are lost."
     />
     // It stays once there's a sail, so that it keeps the focus and nothing slides under the
     // pointer.
-    <button
-      class="small"
+    <MoveButton
+      id={district.id}
+      move={:hoist_sail(today)}
+      label="Hoist sail (−{sail_cost})"
       data-tip="Costs {sail_cost} coins. The storm will throw its raft once, however long it is."
-      aria-disabled={session.game.sky.at(spot)?.has_sail == true}
-      on.click={change(district.id, :hoist_sail(spot))}
-    >
-      "Hoist sail (−{sail_cost})"
-    </button>
+      aria-disabled={session.game.sky.at(today)?.has_sail == true}
+    />
   </div>
 }
 
-// A move can take the district from under the cursor in the view, so the side panel follows it.
-fn change(id: Int, move: Move) {
-  hand.follow(id)
-  _ = session.attempt(move)
+view MoveButton(id: Int, move: Move, label: Str, ...button) {
+  <PickingButton id={id} class="small" on.press={_ = session.attempt(move)} ...>
+    {label}
+  </PickingButton>
 }
 
-view Change(id: Int, move: Move, label: Str, tip: Str) {
-  <button class="small" data-tip={tip} on.click={change(id, move)}>{label}</button>
+// An aim stays on its tile, so a turn, a move or a change of view could take the district from
+// under it. The card's buttons pick their district, so that the card follows it instead.
+//
+// They pick on focus, since a key such as `n` can come before the press. They pick again on the
+// press, since the mouse may have aimed at the district meanwhile, and not every click gives focus.
+view PickingButton(id: Int, on.press, children: view(), ...button) {
+  fn pick_and_press() {
+    hand.follow(id)
+    on.press()
+  }
+
+  <button on.focus={hand.follow(id)} on.click={pick_and_press()} ...>children()</button>
 }

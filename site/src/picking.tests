@@ -225,6 +225,17 @@ test "giving the focus to a line of a forecast picks its district" {
   expect card(tab)[..2] == ["Farm", "In band 3, tile 10, door north"]
 }
 
+test "pressing a button picks its district again, if the mouse has aimed at it since the focus" {
+  tab = open_after(:charter(:first_harvest), [gold_farm])
+  line = "in 5 Meets a home, gives 6 food"
+  point(tab, 2, 8)
+  tab.focus(line)
+  point(tab, 2, 8)
+  tab.press("enter")
+  expect banner(tab)[0] == "Looking ahead to turn 5"
+  expect card(tab)[..2] == ["Farm", "In band 3, tile 2, door north"]
+}
+
 // Each turn of the first charter is caught at a different moment, and a different district is
 // picked, off its center. They slide both ways and round the edge, and the storm throws the dock.
 test "at any moment of a turn, a click or a tap picks the district that's drawn there" {
