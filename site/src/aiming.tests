@@ -7,8 +7,8 @@ import ./player {
   look_later, moor, open_after, open_game, outlook, pixel_of, point, press_all, saved_book,
   scale_of, tap_tile,
 }
-import ./rules/future { Future }
 import ./rules/game { Move }
+import ./rules/game_forecast { Future }
 import ./rules/sky { Spot, all_spots }
 import ./wording
 

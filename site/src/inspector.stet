@@ -5,7 +5,7 @@ import ./looking
 import ./outlook
 import ./press
 import ./rules/district { District }
-import ./rules/forecast { Event }
+import ./rules/district_forecast { Event }
 import ./rules/game { Move, door_cost, sail_cost, salvage_value }
 import ./rules/sky { Spot }
 import ./session
@@ -148,7 +148,7 @@ view Detours(id: Int) {
 }
 
 view Forecast(line: view(Event)) {
-  live turns = min(forecast.horizon, outlook.ending.turn - session.game.turn)
+  live turns = min(district_forecast.horizon, outlook.ending.turn - session.game.turn)
 
   if outlook.events.is_empty() {
     <p class="muted lonely">

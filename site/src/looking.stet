@@ -1,7 +1,7 @@
 // The turn that's in view, which is today unless the player is looking ahead.
 import ./playback
-import ./rules/future { Future }
 import ./rules/game { Game }
+import ./rules/game_forecast { Future }
 import ./session
 
 // The later turn that the player is looking at, or none if today is in view.

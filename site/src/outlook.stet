@@ -1,9 +1,9 @@
 // The forecasts that the page shows, which count the district that the player is about to moor.
 import ./hand
 import ./looking
-import ./rules/forecast { Event, events_for }
-import ./rules/future { Future, Shipment }
+import ./rules/district_forecast { Event, events_for }
 import ./rules/game { Game }
+import ./rules/game_forecast { Future, Shipment }
 import ./rules/shortfall { Shortfall, shortfall }
 import ./session
 

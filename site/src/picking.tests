@@ -8,8 +8,8 @@ import ./player {
   gold_farm, load, look_later, moor, move_off_board, open_after, open_game, outlook, pass_turns,
   pixel_of, point, press_all, saved_book, scale_of,
 }
-import ./rules/future { Future }
 import ./rules/game { Game, Move }
+import ./rules/game_forecast { Future }
 import ./rules/logbook { Logbook }
 import ./rules/sky { Spot, all_spots, column_count }
 import ./wording

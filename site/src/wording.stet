@@ -1,9 +1,10 @@
 // The game's state, put into words.
 import ./rules/charters { Charter }
 import ./rules/district { District, Good, Kind, capacity }
-import ./rules/forecast { Happening, Load }
-import ./rules/future { Shipment, Throw }
+import ./rules/district_forecast { Happening }
 import ./rules/game { Game, Move, Refusal }
+import ./rules/game_forecast { Shipment, Throw }
+import ./rules/passing { Load }
 import ./rules/shortfall { Shortfall }
 import ./rules/sky { Sky, Spot, all_spots, east_of }
 import ./rules/storm { Storm }

@@ -1,5 +1,5 @@
-import ./rules/future { Future }
 import ./rules/game { Setup }
+import ./rules/game_forecast { Future }
 import ./rules/sketch { sketch, stock_up }
 import ./rules/work { harvest_size, lenses_per_star }
 

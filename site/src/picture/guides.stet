@@ -1,9 +1,9 @@
 // Marks that help the player to aim.
 import browser
 import ../rules/district { Kind }
-import ../rules/forecast { Event }
-import ../rules/future { Shipment }
+import ../rules/district_forecast { Event }
 import ../rules/game { Game }
+import ../rules/game_forecast { Shipment }
 import ../rules/sky { Sky, Spot, all_spots, column_count }
 import ../rules/storm { Storm }
 import ./layout { Point, band_height, middle_of, place, tile_width }

@@ -1,7 +1,7 @@
-import ./future { Future }
 import ./game { Setup }
-import ./sky { Row }
+import ./game_forecast { Future }
 import ./sketch { busy_game, sketch }
+import ./sky { Row }
 import ./storm { Storm }
 
 // The bands run at 1, -1, 2, -3 and 3.

@@ -1,7 +1,8 @@
-// What will happen if the player does nothing more. The rules have no luck in them, so a forecast
-// just plays the turns on a copy of the game.
+// What happens to one district in the next twelve turns if the player only passes: who it meets,
+// and when it's thrown.
 import ./district { Climate, Facing, Good, Kind }
 import ./game { Game, Report }
+import ./passing { Load, loads, passed, stays_over }
 import ./sky { Sky, Spot, column_count }
 import ./storm { keeps_everyone }
 import ./trade { Crossing, are_aligned, partners }
@@ -9,27 +10,11 @@ import ./trade { Crossing, are_aligned, partners }
 // Every band is back where it began after this many turns.
 pub const horizon: Int = column_count
 
-pub data Load { good: Good, crates: Int }
-
 // A district lines up with one in another band.
 pub data Meeting { id: Int, kind: Kind, gives: List<Load>, gets: List<Load> }
 
 pub type Happening = meets(Meeting) | thrown(toward: Facing, into: Climate)
 pub data Event { in_turns: Int, happening: Happening }
-
-// The game once the player has passed this many turns, or none if it's over before then.
-pub spec fn passed(game: Game, turns: Int) -> Game? {
-  if turns <= 0 { return game }
-  earlier = passed(game, turns - 1) else return none
-  earlier.tried(:end_turn)
-}
-
-proof fn stays_over(game: Game, last: Int, turns: Int) {
-  require 0 <= last < turns and passed(game, last) is some(over) and over.outcome() != :playing
-  claim passed(game, turns) is none
-
-  if turns > last + 1 { stays_over(game, last, turns - 1) }
-}
 
 // The turn that's `in_turns` away is played, and this happens to the district in it.
 spec fn comes_true(game: Game, id: Int, event: Event) -> Bool {
@@ -161,37 +146,4 @@ fn meetings(report: Report, spot: Spot) -> List<Happening> {
   }
 
   found
-}
-
-spec fn flow(crossing: Crossing, from: Spot, to: Spot, good: Good) -> Int {
-  if crossing.good != good or from == to { return 0 }
-  if (crossing.from, crossing.to) == (from, to) { return 1 }
-  if (crossing.from, crossing.to) == (to, from) { -1 } else { 0 }
-}
-
-// Two docks may pass a crate there and back, so this is what's left once those cancel out.
-pub fn loads(report: Report, from: Spot, to: Spot) -> List<Load> {
-  claim every load: Load {
-    result.has(load)
-      == (load.crates > 0
-        and load.crates == report.crossings.sum(it => flow(it, from, to, load.good)))
-  }
-
-  claim result.size <= 2 and (result.size < 2 or result[0].good != result[1].good)
-
-  prove every good: Good {
-    report.crossings.sum(it => flow(it, from, to, good))
-      == count_sent(report, from, to, good) - count_sent(report, to, from, good)
-  }
-
-  Good.all
-    .map(good => Load {
-      good,
-      crates: count_sent(report, from, to, good) - count_sent(report, to, from, good),
-    })
-    .filter(load => load.crates > 0)
-}
-
-fn count_sent(report: Report, from: Spot, to: Spot, good: Good) -> Int {
-  report.crossings.count(it => it.from == from and it.to == to and it.good == good)
 }

@@ -1,7 +1,7 @@
-// A game's turns from today to its end, if the player only passes.
+// The whole game on each turn from today to its end, if the player only passes.
 import ./district { Facing, Kind }
-import ./forecast { Load, loads, passed }
 import ./game { Game, Report }
+import ./passing { Load, loads, passed }
 import ./sky { Sky, Spot, all_spots, column_count, have_same_weather }
 import ./trade { are_aligned, partners }
 
