@@ -123,8 +123,8 @@ view Stores(district: District) {
 view Sail(id: Int, today: Spot) {
   if session.game.sky.at(today)?.has_sail == true {
     <p class="sail">
-      if outlook.future.throws(id, looking.turn_in_view).first() is some(first) {
-        "It has a sail today, which a throw uses up on turn {first.turn}."
+      if outlook.future.throws(id, looking.turn_in_view).first() is some((turn, _)) {
+        "It has a sail today, which a throw uses up on turn {turn}."
       } else {
         "It has a sail, good for one throw of its raft."
       }
@@ -157,7 +157,7 @@ view Forecast(line: view(Event)) {
   } else {
     <ol class="events" aria-label="Turns to come">
       for index, coming in outlook.events key index {
-        <li class.storm={coming.happening is :thrown(_, _)}>line(coming)</li>
+        <li class.storm={coming.happening is :thrown(_)}>line(coming)</li>
       }
     </ol>
   }

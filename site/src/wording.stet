@@ -3,8 +3,8 @@ import ./rules/charters { Charter }
 import ./rules/district { District, Good, Kind, capacity }
 import ./rules/district_forecast { Happening }
 import ./rules/game { Game, Move, Refusal }
-import ./rules/game_forecast { Shipment, Throw }
-import ./rules/passing { Load }
+import ./rules/game_forecast { Shipment }
+import ./rules/passing { Load, Throw }
 import ./rules/shortfall { Shortfall }
 import ./rules/sky { Sky, Spot, all_spots, east_of }
 import ./rules/storm { Storm }
@@ -38,8 +38,9 @@ pub fn refusal_today(move: Move, reason: Refusal) -> Text {
   }
 }
 
-pub fn throws(all: [Throw]) -> Text {
-  "The storm throws it {all.map(it => "{it.toward.name} on turn {it.turn}").join(", then ")}."
+pub fn throws(all: [(Int, Throw)]) -> Text {
+  ways = all.map(((turn, throw)) => "{throw.toward.name} on turn {turn}")
+  "The storm throws it {ways.join(", then ")}."
 }
 
 pub table purpose(kind: Kind) -> Str {
@@ -122,7 +123,7 @@ pub fn close(shown: Game, chosen: Int) -> Text? {
 
 pub fn happening(coming: Happening) -> Text {
   match coming {
-    :thrown(toward, into) => "The storm throws it {toward.name}, into a {into.label} band"
+    :thrown(throw) => "The storm throws it {throw.toward.name}, into a {throw.into.label} band"
     :meets(meeting) => "Meets {one(meeting.kind)}"
       + loads(", gives ", meeting.gives)
       + loads(", gets ", meeting.gets)

@@ -77,7 +77,7 @@ pub fn draw_threads(pen: Pen, game: Game, from: Spot, events: [Event]) {
   for coming in events {
     end = match coming.happening {
       :meets(meeting) => door_toward(game.sky.find(meeting.id) else continue, from)
-      :thrown(_, _) => eye_of(game.storm)
+      :thrown(_) => eye_of(game.storm)
     }
 
     if not ends.any(((earlier, _)) => earlier == end) { ends.push((end, coming)) }

@@ -2,7 +2,7 @@
 // and when it's thrown.
 import ./district { Climate, Facing, Good, Kind }
 import ./game { Game, Report }
-import ./passing { Load, loads, passed, stays_over }
+import ./passing { Load, Throw, loads, passed, stays_over, throw_of }
 import ./sky { Sky, Spot, column_count }
 import ./storm { keeps_everyone }
 import ./trade { Crossing, are_aligned, partners }
@@ -13,7 +13,7 @@ pub const horizon: Int = column_count
 // A district lines up with one in another band.
 pub data Meeting { id: Int, kind: Kind, gives: List<Load>, gets: List<Load> }
 
-pub type Happening = meets(Meeting) | thrown(toward: Facing, into: Climate)
+pub type Happening = meets(Meeting) | thrown(Throw)
 pub data Event { in_turns: Int, happening: Happening }
 
 // The turn that's `in_turns` away is played, and this happens to the district in it.
@@ -33,10 +33,10 @@ spec fn happens(report: Report, id: Int, happening: Happening) -> Bool {
 // This happened to the district that the storm left on `spot`.
 spec fn happens_at(report: Report, spot: Spot, happening: Happening) -> Bool {
   match happening {
-    :thrown(toward, into) => into == report.blown.bands[spot.row].climate and any from: Spot {
+    :thrown(throw) => throw.into == report.blown.bands[spot.row].climate and any from: Spot {
       report.slid.at(from)?.without_sail() == report.blown.at(spot)
         and from.column == spot.column
-        and from.row == spot.row + if toward == :north { 1 } else { -1 }
+        and from.row == spot.row + if throw.toward == :north { 1 } else { -1 }
     }
     :meets(meeting) => any other: Spot {
       are_aligned(report.blown, spot, other) and is_meeting(report, spot, other, meeting)
@@ -99,26 +99,10 @@ fn happenings(report: Report, id: Int) -> List<Happening> {
   claim every happening: Happening { result.has(happening) == happens(report, id, happening) }
 
   proof keeps_everyone(report.storm, report.slid, id)
-  caught = report.slid.find(id) else return []
-  spot = report.blown.find(id) else panic("the storm loses nothing")
-
-  throws(report, caught, spot) + meetings(report, spot)
-}
-
-fn throws(report: Report, caught: Spot, spot: Spot) -> List<Happening> {
-  proved require spot.column == caught.column and (spot.row - caught.row).abs() <= 1
-  proved require spot == caught or report.slid.at(caught)?.without_sail() == report.blown.at(spot)
-  proved require every other: Spot {
-    (report.slid.at(other)?.id == report.blown.at(spot)?.id) == (other == caught)
-  }
-
-  claim every happening: Happening {
-    result.has(happening) == (happening is :thrown(_, _) and happens_at(report, spot, happening))
-  }
-
-  if spot == caught { return [] }
-  toward = if spot.row < caught.row { Facing.north } else { Facing.south }
-  [:thrown(toward, report.blown.bands[spot.row].climate)]
+  spot = report.blown.find(id) else return []
+  met = meetings(report, spot)
+  throw = throw_of(id, report.slid, report.blown) else return met
+  [Happening.thrown(throw)] + met
 }
 
 fn meetings(report: Report, spot: Spot) -> List<Happening> {

@@ -32,11 +32,12 @@ test "a neighbor on the same raft isn't news, and nor is one that never lines up
 
 test "the storm's throws are foreseen, there and back" {
   events = events_at(game_on(["..D"], storm_row: 0), 0, 2)
-  expect events == [Event { in_turns: 2, happening: :thrown(:south, :sheltered) }]
+  expect events
+    == [Event { in_turns: 2, happening: :thrown(Throw { toward: :south, into: :sheltered }) }]
   back = events_at(game_on(["", "......D"], storm_row: 0), 1, 6)
   expect back == [
-    Event { in_turns: 1, happening: :thrown(:north, :sunlit) },
-    Event { in_turns: 12, happening: :thrown(:south, :sheltered) },
+    Event { in_turns: 1, happening: :thrown(Throw { toward: :north, into: :sunlit }) },
+    Event { in_turns: 12, happening: :thrown(Throw { toward: :south, into: :sheltered }) },
   ]
 }
 
@@ -51,9 +52,10 @@ fn watched(before: Game, after: Game, crossings: [Crossing], id: Int) -> List<Ha
   spot = after.sky.find(id) else panic("the district was lost")
   var seen = List<Happening>()
   if spot.row != was.row {
-    seen.push(
-      :thrown(if spot.row < was.row { :north } else { :south }, after.sky.bands[spot.row].climate)
-    )
+    seen.push(:thrown(Throw {
+      toward: if spot.row < was.row { :north } else { :south },
+      into: after.sky.bands[spot.row].climate,
+    }))
   }
 
   for (side, step) in [(Facing.north, -1), (Facing.south, 1)] {

@@ -1,7 +1,7 @@
 // The whole game on each turn from today to its end, if the player only passes.
-import ./district { Facing, Kind }
+import ./district { Climate, Facing, Kind }
 import ./game { Game, Report }
-import ./passing { Load, loads, passed }
+import ./passing { Load, Throw, loads, passed, throw_of }
 import ./sky { Sky, Spot, all_spots, column_count, have_same_weather }
 import ./trade { are_aligned, partners }
 
@@ -148,8 +148,6 @@ pub fn Future.berth(self, turn: Int, spot: Spot) -> Spot {
   Spot { ..spot, column: (spot.column - tiles).floor_mod(column_count) }
 }
 
-pub data Throw { turn: Int, toward: Facing }
-
 // The district ends this turn in another band, on this side of the one where it began.
 spec fn is_throw(eve: Game, day: Game, id: Int, toward: Facing) -> Bool {
   from = eve.sky.find(id) else return false
@@ -157,31 +155,36 @@ spec fn is_throw(eve: Game, day: Game, id: Int, toward: Facing) -> Bool {
   if toward == :north { to.row < from.row } else { to.row > from.row }
 }
 
-// Each time that the storm throws this district, up to the turn that's shown for `turn`.
-pub fn Future.throws(self, id: Int, turn: Int) -> List<Throw> {
+spec fn climate_of(day: Game, id: Int) -> Climate? {
+  day.sky.find(id).map(spot => day.sky.bands[spot.row].climate)
+}
+
+// Each throw of this district, with its turn, up to the turn that's shown for `turn`.
+pub fn Future.throws(self, id: Int, turn: Int) -> List<(Int, Throw)> {
   require @today().turn <= turn <= @today().last_turn
   claim never panics
-  claim every it: Throw {
-    result.has(it)
-      == (@today().turn < it.turn <= @on(turn).turn
-        and is_throw(@on(it.turn - 1), @on(it.turn), id, it.toward))
+  claim every day: Int {
+    every it: Throw {
+      result.has((day, it))
+        == (@today().turn < day <= @on(turn).turn
+          and is_throw(@on(day - 1), @on(day), id, it.toward)
+          and it.into == climate_of(@on(day), id))
+    }
   }
 
-  var found = List<Throw>()
+  var found = List<(Int, Throw)>()
   for index in 1..@on(turn).turn - @today().turn + 1 {
-    invariant every it: Throw {
-      found.has(it)
-        == (@today().turn < it.turn < @today().turn + index
-          and is_throw(@on(it.turn - 1), @on(it.turn), id, it.toward))
+    invariant every day: Int {
+      every it: Throw {
+        found.has((day, it))
+          == (@today().turn < day < @today().turn + index
+            and is_throw(@on(day - 1), @on(day), id, it.toward)
+            and it.into == climate_of(@on(day), id))
+      }
     }
 
-    from = @days[index - 1].sky.find(id) else continue
-    to = @days[index].sky.find(id) else continue
-    if to.row == from.row { continue }
-    found.push(Throw {
-      turn: @days[index].turn,
-      toward: if to.row < from.row { :north } else { :south },
-    })
+    throw = throw_of(id, @days[index - 1].sky, @days[index].sky) else continue
+    found.push((@days[index].turn, throw))
   }
 
   found
@@ -238,8 +241,10 @@ proof fn is_never_thrown(future: Future, id: Int, turn: Int, turns: Int) {
     }
   } by {
     spec day = future.days[index].turn
-    prove not future.throws(id, turn).has(Throw { turn: day, toward: :north })
-    prove not future.throws(id, turn).has(Throw { turn: day, toward: :south })
+    if climate_of(future.days[index], id) is some(into) {
+      prove not future.throws(id, turn).has((day, Throw { toward: :north, into }))
+      prove not future.throws(id, turn).has((day, Throw { toward: :south, into }))
+    }
   }
 }
 

@@ -47,8 +47,8 @@ test "a district that's thrown there and back has every throw, however far off t
   game.play(:moor(Spot { row: 3, column: 4 }, :farm, :north))
   future = Future(game)
   expect future.throws(0, 0).is_empty()
-  expect future.throws(0, 1) == [Throw { turn: 1, toward: :south }]
-  expect future.throws(0, 20).map(it => (it.turn, it.toward))
+  expect future.throws(0, 1) == [(1, Throw { toward: :south, into: :sunlit })]
+  expect future.throws(0, 20).map(((turn, throw)) => (turn, throw.toward))
     == [(1, Facing.south), (2, :north), (8, :south), (19, :north)]
 }
 
@@ -64,15 +64,14 @@ test "in a busy sky, what's moored for a later turn is on its tile then, or is s
   id = game.moves.size
   game = game.tried(:moor(Future(game).berth(turn, pointed), kind, :north)) else return
   foretold = Future(game).throws(id, turn)
-  var seen = List<Throw>()
+  var seen = List<(Int, Throw)>()
   while game.turn < turn {
     report = game.end_turn()
     caught = report.slid.find(id) else panic("no district is lost")
     if report.blown.at(caught) is none {
-      seen.push(Throw {
-        turn: game.turn,
-        toward: if caught.row == game.storm.row { :south } else { :north },
-      })
+      toward = if caught.row == game.storm.row { Facing.south } else { Facing.north }
+      into = game.sky.bands[game.storm.across(caught).row].climate
+      seen.push((game.turn, Throw { toward, into }))
     }
   }
 

@@ -1,8 +1,8 @@
 // What both forecasts are made of: the game once some turns have been passed, and what a turn does.
 // The rules have no luck in them, so a forecast just plays the turns on a copy of the game.
-import ./district { Good }
+import ./district { Climate, Facing, Good }
 import ./game { Game, Report }
-import ./sky { Spot }
+import ./sky { Sky, Spot }
 import ./trade { Crossing }
 
 // The game once the player has passed this many turns, or none if it's over before then.
@@ -17,6 +17,17 @@ pub proof fn stays_over(game: Game, last: Int, turns: Int) {
   claim passed(game, turns) is none
 
   if turns > last + 1 { stays_over(game, last, turns - 1) }
+}
+
+pub data Throw { toward: Facing, into: Climate }
+
+// The throw that took a district to another band, if one did. The skies are at most a turn apart.
+pub fn throw_of(id: Int, before: Sky, after: Sky) -> Throw? {
+  from = try before.find(id)
+  to = try after.find(id)
+  if to.row == from.row { return none }
+  toward = if to.row < from.row { Facing.north } else { Facing.south }
+  Throw { toward, into: after.bands[to.row].climate }
 }
 
 pub data Load { good: Good, crates: Int }
