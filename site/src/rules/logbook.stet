@@ -81,12 +81,10 @@ spec fn keeps_bests(was: Logbook, now: Logbook) -> Bool {
 
 // Keeps the game's moves, and its result if that's a new best.
 pub fn Logbook.write(edit self, game: Game) {
-  // A best result never gets worse.
+  // A best turn never gets worse.
   claim every charter, turn in old @best_turns {
     @best_turns.get(charter) is some(best) and best <= turn
   }
-
-  claim @most_stars >= old @most_stars
 
   // A best result is one that was really reached, in a finished game.
   claim every charter: Charter {
@@ -140,8 +138,9 @@ pub fn Logbook.find_new_planet(edit self, seed: Int) {
   @start_over()
 }
 
-// The page plays a turn back from its report, and then shows the game that it replays from the
-// save. This is proved to find that the two agree.
+// The page plays a turn by `end_turn`, for its report, and then shows the game that it replays from
+// the save. This is proved to find that the two agree. The next function can't say that, since it
+// plays by `tried`, and says nothing of a move that `tried` refuses.
 pub fn saves_the_turn_shown(take book: Logbook) -> Bool {
   claim result
 

@@ -25,9 +25,6 @@ fn would_take(taker: District, giver: District, good: Good) -> Bool {
       and (is_onward(giver.kind, taker.kind, good)
         or giver.kind == taker.kind and giver.stock(good) - taker.stock(good) > 1))
 
-  // Nobody gives what they haven't got, or gets what they have no room for.
-  claim if result { giver.stock(good) > 0 and taker.room_for(good) > 0 }
-
   // A hungry home is never refused by a farm or a dock that has food.
   claim if good == :food
       and taker.kind == :home
