@@ -23,7 +23,7 @@ task follow_scrolling {
   }
 }
 
-// The mouse can't go to the side panel without losing its aim, so its wheel works from here.
+// The mouse can't go to the card without losing its aim, so its wheel works from here.
 fn turn_wheel(event: PointerEvent) {
   if not event.ctrl and scroll_card(event.dy) { event.prevent_default() }
 }
@@ -58,7 +58,7 @@ pub view Board() {
       on.keydown.space.prevent={press.at_aim()}
       on.click={press.with_pointer(event)}
       on.wheel={turn_wheel(event)}
-      on.contextmenu.prevent={hand.turn_door()}
+      on.contextmenu.prevent={hand.flip_facing()}
     ></canvas>
     <ol class="bands" aria-label="Bands, from north to south">
       for row, band in session.game.sky.bands key row { <BandLabel row={row} band={band}/> }

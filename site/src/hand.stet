@@ -1,4 +1,4 @@
-// What the player is about to moor, and what they're pointing at.
+// What the player is about to moor, the tile that they aim at, and the district that's picked.
 import ./looking
 import ./mouse
 import ./rules/district { Facing, Kind }
@@ -25,23 +25,19 @@ pub fn identify(id: Int) -> Identity {
   }
 }
 
-// The cursor stays on its tile as the bands slide, but the selection follows a district.
-pub var cursor: Spot? = none
-var selection: Identity? = none
+// The aim stays on its tile as the bands slide, but the pick follows a district.
+pub var aim: Spot? = none
+var picked: Identity? = none
 
-pub live selected: Int? = if @selection is some(it) and it == identify(it.id) {
-  it.id
-} else {
-  none
-}
+pub live picked_id: Int? = if @picked is some(it) and it == identify(it.id) { it.id } else { none }
 
-// The tile in view that the side panel describes.
-pub live subject: Spot? = @cursor else selected_spot()
+// The tile in view that the card describes.
+pub live subject: Spot? = @aim else picked_spot()
 
-fn selected_spot() -> Spot? { looking.in_view.sky.find(try @selected) }
+fn picked_spot() -> Spot? { looking.in_view.sky.find(try @picked_id) }
 
-// Today's tile that's being aimed at, if the cursor is on one that's empty in the view.
-pub live berth: Spot? = if @cursor is some(spot) { berth_for(spot) } else { none }
+// Today's tile for the aim, if that's on one that's empty in the view.
+pub live berth: Spot? = if @aim is some(spot) { berth_for(spot) } else { none }
 
 pub fn berth_for(spot: Spot) -> Spot? {
   if looking.in_view.sky.at(spot) is not none { return none }
@@ -67,7 +63,7 @@ pub live objection: Refusal? = if @mooring is some(move) {
 // The game as it would be after that click.
 pub live trial: Game? = if @mooring is some(move) { session.game.tried(move) } else { none }
 
-// The district that the side panel describes, which may be the one that's being aimed.
+// The district that the card describes, which may be the one that's being aimed.
 pub live subject_id: Int? = find_subject_id()
 
 fn find_subject_id() -> Int? {
@@ -82,27 +78,30 @@ pub fn choose(chosen: Kind) { @kind = chosen }
 
 pub fn face(side: Facing) { @facing = side }
 
-pub fn aim(spot: Spot?) { @cursor = spot }
+pub fn flip_facing() { @facing = @facing.opposite() }
 
+pub fn aim_at(spot: Spot?) { @aim = spot }
+
+// The mouse aims at whatever it's over.
 pub fn hover(spot: Spot?) {
   mouse.take_aim()
-  aim(spot)
+  aim_at(spot)
 }
 
-// The first step only shows the cursor. It wraps as the bands do, but stops at the poles.
+// The first step only shows the aim. It wraps as the bands do, but stops at the poles.
 pub fn step(rows: Int, columns: Int) {
   mouse.yield_aim()
-  from = @subject else return aim(Spot { row: row_count / 2, column: column_count / 2 })
-  aim(Spot { ..from.beside(columns), row: (from.row + rows).clamp(0, row_count - 1) })
+  from = @subject else return aim_at(Spot { row: row_count / 2, column: column_count / 2 })
+  aim_at(Spot { ..from.beside(columns), row: (from.row + rows).clamp(0, row_count - 1) })
 }
 
 // The card shows the pick whenever nothing is aimed at.
-pub fn pick(id: Int?) { @selection = id.map(identify) }
+pub fn pick(id: Int?) { @picked = id.map(identify) }
 
 // Picks a district and drops the aim, so that the card follows the district wherever it goes.
 pub fn follow(id: Int) {
   mouse.yield_aim()
-  aim(none)
+  aim_at(none)
   pick(id)
 }
 
@@ -110,6 +109,3 @@ pub fn let_go() {
   hover(none)
   pick(none)
 }
-
-// This turns the door of the district that's about to be moored, which is free.
-pub fn turn_door() { @facing = @facing.opposite() }

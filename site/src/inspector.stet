@@ -25,8 +25,7 @@ pub view Inspector() {
     if hand.subject_id is some(id) {
       // Each district has its own buttons, so one that has the focus can't pass to another.
       <Card id={id} key={hand.identify(id)}/>
-    } else if (hand.cursor, hand.berth, hand.objection)
-        is (some(aimed), some(today), some(reason)) {
+    } else if (hand.aim, hand.berth, hand.objection) is (some(aimed), some(today), some(reason)) {
       <hgroup><h3>"Open cloud"</h3><p>"In {wording.place(aimed)}"</p><Today today={today}/></hgroup>
       <p class="caution">{session.explain(:moor(today, hand.kind, hand.facing), reason)}</p>
     } else {
@@ -43,29 +42,29 @@ pub view Inspector() {
 }
 
 // A district as it is on the turn in view, its tile on that turn, and its tile today.
-data Subject { district: District, in_view: Spot, today: Spot }
+data Placed { district: District, in_view: Spot, today: Spot }
 
 view Card(id: Int) {
   in_view = outlook.shown.sky.find(id) else return
   district = outlook.shown.sky.at(in_view) else return
   today = outlook.planned.sky.find(id) else return
-  subject = Subject { district, in_view, today }
+  placed = Placed { district, in_view, today }
 
-  if hand.trial is none { <MooredCard subject={subject}/> } else { <NewCard subject={subject}/> }
+  if hand.trial is none { <MooredCard placed={placed}/> } else { <NewCard placed={placed}/> }
 }
 
 // A district that's in the game, and what can be done about it today.
-view MooredCard(subject: Subject) {
-  Subject { district, today, .. } = subject
+view MooredCard(placed: Placed) {
+  Placed { district, today, .. } = placed
 
-  <Heading title={district.kind.label} subject={subject}/>
+  <Heading title={district.kind.label} placed={placed}/>
 
   // These come first, so that choosing a line can't slide them under the pointer.
   if session.is_playing and session.game.sky.bands[today.row].is_in_reach {
     <MoveButtons district={district} today={today}/>
   }
   <Sail id={district.id} today={today}/>
-  <Idleness subject={subject}/>
+  <Idleness placed={placed}/>
   <Stores district={district}/>
   if session.is_playing {
     <Forecast>
@@ -75,11 +74,11 @@ view MooredCard(subject: Subject) {
 }
 
 // The district that's being aimed, as it would be if it were moored.
-view NewCard(subject: Subject) {
-  district = subject.district
+view NewCard(placed: Placed) {
+  district = placed.district
 
-  <Heading title="New {district.kind.name}" subject={subject}/>
-  <Idleness subject={subject}/>
+  <Heading title="New {district.kind.name}" placed={placed}/>
+  <Idleness placed={placed}/>
   <Detours id={district.id}/>
   if looking.is_ahead { <Stores district={district}/> }
   <button class="small moor" on.click={press.at_aim()}>
@@ -88,13 +87,13 @@ view NewCard(subject: Subject) {
   <Forecast line={Line}/>
 }
 
-view Heading(title: Str, subject: Subject) {
+view Heading(title: Str, placed: Placed) {
   <header>
-    <Portrait kind={subject.district.kind}/>
+    <Portrait kind={placed.district.kind}/>
     <hgroup>
       <h3>{title}</h3>
-      <p>"In {wording.place(subject.in_view)}, {wording.doors(subject.district)}"</p>
-      <Today today={subject.today}/>
+      <p>"In {wording.place(placed.in_view)}, {wording.doors(placed.district)}"</p>
+      <Today today={placed.today}/>
     </hgroup>
   </header>
 }
@@ -105,10 +104,10 @@ view Today(today: Spot) {
   }
 }
 
-view Idleness(subject: Subject) {
-  climate = session.game.sky.bands[subject.in_view.row].climate
+view Idleness(placed: Placed) {
+  climate = session.game.sky.bands[placed.in_view.row].climate
 
-  if subject.district.kind.needs is some(needed) and needed != climate {
+  if placed.district.kind.needs is some(needed) and needed != climate {
     <p class="caution">"It's idle in a {climate.label} band. It needs a {needed.label} one."</p>
   }
 }

@@ -9,7 +9,7 @@ import ./session
 pub type Order =
   | choose(Kind)
   | step(rows: Int, columns: Int)
-  | turn_door
+  | flip_facing
   | let_go
   | next_turn
   | run
@@ -21,7 +21,7 @@ pub const commands: List<Command<Order>> = [
   Command { id: Order.choose(:home), label: "Home", keys: "2" },
   Command { id: Order.choose(:dock), label: "Dock", keys: "3" },
   Command { id: Order.choose(:observatory), label: "Observatory", keys: "4" },
-  Command { id: Order.turn_door, label: "Other door", keys: "r" },
+  Command { id: Order.flip_facing, label: "Other door", keys: "r" },
   Command { id: Order.next_turn, label: "Next turn", keys: "n" },
   Command { id: Order.run, label: "Run or pause", keys: "p" },
   Command { id: Order.undo, label: "Undo", keys: "z" },
@@ -47,7 +47,7 @@ pub fn hear(key: KeyEvent) {
       // buttons.
       Window.focus("board")
     }
-    :turn_door => hand.turn_door()
+    :flip_facing => hand.flip_facing()
     :let_go => {
       if hand.subject is none { looking.come_back() }
       hand.let_go()

@@ -23,7 +23,7 @@ pub live ending: Game = @future.ending()
 
 pub live why_no_stars: Shortfall? = shortfall(@planned, @ending)
 
-// What's coming to the district that's in the side panel, counted from today.
+// What's coming to the district that's on the card, counted from today.
 pub live events: List<Event> = if hand.subject_id is some(id) {
   events_for(@planned, id)
 } else {

@@ -19,7 +19,7 @@ with test_tabs
 const salvage = "Salvage (+2)"
 const turn_door = "Turn door (−1)"
 
-test "the selection follows its district, which can be turned and salvaged" {
+test "the pick follows its district, which can be turned and salvaged" {
   tab = open_game()
   tab.click("Door south")
   click_tile(tab, 2, 11)

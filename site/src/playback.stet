@@ -1,6 +1,6 @@
 // Playing a turn back, Run, which passes turn after turn, and the result that follows the last one.
 import ./looking
-import ./picture/pose { timeline_of }
+import ./picture/pose { stage_ends }
 import ./rules/game { Report }
 import ./session
 import ./sound
@@ -20,7 +20,7 @@ pub action start(report: Report) {
   restart if running
 
   @current = Playback { report, began: Clock.monotonic() }
-  await sleep(seconds(timeline_of(report).work))
+  await sleep(seconds(stage_ends(report).work))
   @current = none
   if session.is_playing { return }
   @is_running = false

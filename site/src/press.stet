@@ -21,7 +21,7 @@ pub fn with_pointer(event: PointerEvent) {
   // This goes by what the card said before the press, so it's asked before the aim moves.
   is_only_aiming = only_aims(event, spot)
   if event.touch {
-    hand.aim(spot)
+    hand.aim_at(spot)
     if not is_only_aiming { at_aim() }
   } else if not would_pay_twice(event) {
     mouse.note_click(is_only_aiming)
@@ -35,9 +35,9 @@ pub fn with_pointer(event: PointerEvent) {
 // Enter, Space, the card's "Moor it here", or a tap that does more than aim. None of these stays
 // over the tile, so the card then follows the district.
 pub fn at_aim() {
-  spot = hand.cursor else return
+  spot = hand.aim else return
   pick_or_moor(spot)
-  if looking.in_view.sky.at(spot) is not none and hand.selected is some(id) { hand.follow(id) }
+  if looking.in_view.sky.at(spot) is not none and hand.picked_id is some(id) { hand.follow(id) }
 }
 
 // The district that's drawn at this point, if a press on the tile there might miss it.
@@ -46,7 +46,7 @@ fn drawn_instead(point: Point, spot: Spot) -> Int? {
   is_meant = if looking.is_ahead {
     // A district that's aimed can change where the others are drawn. It can't be picked itself, and
     // a press on the tile that it's aimed at means to moor it.
-    hand.cursor != spot and session.game.sky.find(id) is not none
+    hand.aim != spot and session.game.sky.find(id) is not none
   } else {
     // While a turn is played back, a district is drawn over tiles that it has already left.
     session.game.sky.at(spot)?.id != id
@@ -59,14 +59,12 @@ fn drawn_instead(point: Point, spot: Spot) -> Int? {
 fn only_aims(event: PointerEvent, spot: Spot) -> Bool {
   is_empty = looking.in_view.sky.at(spot) is none
 
-  // A finger can't hover, so it always aims first. In a later turn's view, the tile that was tapped
-  // may only look empty, since a district that's aimed can move the others.
-  if event.touch {
-    return hand.cursor != spot and (is_empty or looking.is_ahead)
-  }
+  // A finger can't hover, so its first tap on an empty tile aims. In a later turn's view a taken
+  // tile may look empty too, since a district that's aimed can move the others.
+  if event.touch { return hand.aim != spot and (is_empty or looking.is_ahead) }
 
   // A pen that can't hover loses its aim each time it's lifted, so a pick mustn't hold it up.
-  told = if mouse.is_hovering { hand.subject } else { hand.cursor }
+  told = if mouse.is_hovering { hand.subject } else { hand.aim }
 
   // With nothing aimed at or picked, there's no other tile for a click to mean.
   is_empty and told is not none and told != spot
@@ -85,5 +83,5 @@ fn pick_or_moor(spot: Spot) {
   hand.pick(session.game.sky.at(today)?.id)
 
   // The storm or a win may have put it somewhere else in the view, and the card follows it.
-  if hand.selected is some(id) and looking.in_view.sky.find(id) != spot { hand.aim(none) }
+  if hand.picked_id is some(id) and looking.in_view.sky.find(id) != spot { hand.aim_at(none) }
 }

@@ -34,7 +34,7 @@ task note_readable {
 
 fn take_up_outside_change() {
   @held_back = none
-  session.start_afresh()
+  session.leave_game()
 }
 
 // This doesn't go through `change`, since it erases no moves and suits whichever save is newest. So

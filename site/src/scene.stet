@@ -71,9 +71,9 @@ fn draw(pen: Pen, edit clouds: Clouds, seconds: F64) {
 }
 
 fn draw_hand(pen: Pen, pose: Pose, spot: Spot, seconds: F64) {
-  if hand.cursor is none {
-    // The selection rides along with its district.
-    piece = pose.pieces.first_where(piece => piece.district.id == hand.selected) else return
+  if hand.aim is none {
+    // The pick rides along with its district.
+    piece = pose.pieces.first_where(piece => piece.district.id == hand.picked_id) else return
     return draw_frame(pen, piece.row, piece.column, cream)
   }
 

@@ -26,7 +26,7 @@ pub fn attempt(move: Move) -> Bool {
 
   playback.halt()
   if not save.change(it => it.write(next)) { return false }
-  sound.play(tune.mooring)
+  sound.play(tune.move_made)
   true
 }
 
@@ -47,12 +47,12 @@ pub fn undo() {
 
 // Each voyage keeps its own game, so nothing is lost by leaving one.
 pub fn set_out(voyage: Voyage) {
-  start_afresh()
+  leave_game()
   save.set_voyage(voyage)
 }
 
 // For when another game takes the place of the one on show.
-pub fn start_afresh() {
+pub fn leave_game() {
   playback.halt()
   looking.come_back()
 }

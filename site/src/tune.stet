@@ -1,5 +1,5 @@
-// The notes that go with a turn's playback.
-import ./picture/pose { landing_time, timeline_of }
+// The notes that go with a move, and with a turn's playback.
+import ./picture/pose { landing_time, stage_ends }
 import ./rules/game { Report }
 
 // `at` and `length` are in seconds, and `pitch` is in semitones above middle C.
@@ -8,14 +8,15 @@ pub data Note { at: F64, pitch: Int, length: F64 }
 // Any notes of a pentatonic scale sound well together.
 const scale: List<Int> = [0, 2, 4, 7, 9, 12, 14, 16, 19, 21]
 
-pub const mooring: List<Note> = [
+// For any move but a turn.
+pub const move_made: List<Note> = [
   Note { at: 0.0, pitch: -5, length: 0.25 },
   Note { at: 0.07, pitch: 2, length: 0.4 },
 ]
 
 // The storm rumbles, each wave of crates climbs the scale, and a star rings.
 pub fn tune_of(report: Report) -> List<Note> {
-  ends = timeline_of(report)
+  ends = stage_ends(report)
   var notes = List<Note>()
   if report.blown != report.slid { notes.push(Note { at: ends.slide, pitch: -17, length: 0.9 }) }
   for crossing in report.crossings {

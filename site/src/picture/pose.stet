@@ -47,14 +47,14 @@ pub fn at_rest(sky: Sky, storm: Storm, turn: Int) -> Pose {
 const flight_seconds = 0.3
 
 // When each stage of a turn ends, in seconds. A stage in which nothing happens takes no time.
-pub data Timeline { slide: F64, storm: F64, trade: F64, work: F64 }
+pub data StageEnds { slide: F64, storm: F64, trade: F64, work: F64 }
 
-pub fn timeline_of(report: Report) -> Timeline {
+pub fn stage_ends(report: Report) -> StageEnds {
   slide = 0.6
   storm = slide + (if report.blown == report.slid { 0.0 } else { 0.55 })
   trade =
     storm + (report.crossings.last().map(last => departure(report, last) + flight_seconds) else 0.0)
-  Timeline { slide, storm, trade, work: trade + (if report.work.is_empty() { 0.0 } else { 0.7 }) }
+  StageEnds { slide, storm, trade, work: trade + (if report.work.is_empty() { 0.0 } else { 0.7 }) }
 }
 
 // A busy trade sends its waves closer together, so that it doesn't drag.
@@ -64,14 +64,14 @@ fn departure(report: Report, crossing: Crossing) -> F64 {
 }
 
 pub fn landing_time(report: Report, crossing: Crossing) -> F64 {
-  timeline_of(report).storm + departure(report, crossing) + flight_seconds
+  stage_ends(report).storm + departure(report, crossing) + flight_seconds
 }
 
 fn eased(progress: F64) -> F64 { progress * progress * (3.0 - 2.0 * progress) }
 
 // The pose `seconds` into the turn that `report` describes, which left the sky as `after`.
 pub fn during(report: Report, after: Sky, turn: Int, seconds: F64) -> Pose {
-  ends = timeline_of(report)
+  ends = stage_ends(report)
   if seconds < ends.slide { return sliding(report, turn, eased(seconds / ends.slide)) }
   if seconds < ends.storm {
     return blowing(report, turn, eased((seconds - ends.slide) / (ends.storm - ends.slide)))

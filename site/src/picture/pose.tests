@@ -44,7 +44,7 @@ test "then the stores change as each crate lands" {
 
 test "it ends as the game now stands" {
   (report, game) = busy_turn()
-  expect pose_at(timeline_of(report).work) == at_rest(game.sky, game.storm, 1)
+  expect pose_at(stage_ends(report).work) == at_rest(game.sky, game.storm, 1)
 }
 
 // A store that went below zero or over its limit would panic.
@@ -52,7 +52,7 @@ test "a busy turn is played back with every district on show, and every crate un
   seed: Int,
 ) {
   (game, report) = busy_game(seed).next_turn()
-  ends = timeline_of(report)
+  ends = stage_ends(report)
   first = at_rest(report.before, report.storm, 0).pieces.map(piece => piece.district)
   for step in 0..40 {
     seconds = ends.work * F64(step) / 40.0

@@ -56,7 +56,7 @@ pub type Game {
   // A move earns at most a coin or a star for each tile, so neither count can overflow.
   claim @coins <= (1 << 56) + 60 * @moves.size and 0 <= @stars <= 60 * @turn
 
-  // Forecasts and the selection follow a district by its id.
+  // Forecasts and the pick follow a district by its id.
   claim @sky.has_own_ids(@moves.size)
 
 pub fn Game.new(setup: Setup) -> Game {
