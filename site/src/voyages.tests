@@ -1,8 +1,8 @@
 // Charters and open skies, with their results and medals.
-import test_tabs { BrowserTab, css, role, wait }
+import test_tabs { BrowserTab, becomes_true, css, role, wait }
 import ./player {
-  board, book_after, choose_voyage, click_tile, described_sky, figures, load, open_game, pass_turns,
-  passes, scale_of,
+  board, book_after, card, choose_voyage, click_here, click_tile, described_sky, figures, load,
+  open_game, outlook, pass_turns, passes, point, scale_of,
 }
 
 with test_tabs
@@ -91,4 +91,22 @@ test "the last charter leads to the open sky, whose ending gives this score and 
   pass_turns(tab, 1)
   wait(2s)
   expect tab.is_visible("You charted 0 stars") and tab.is_visible("Your best on any planet is 9.")
+}
+
+test "README.md's first game runs as it's shown" {
+  set_time_limit(120s)
+  tab = open_game()
+  expect figures(tab) == ["0 / 4", "4", "0 / 30"]
+  expect described_sky(tab)
+    == "Observatory in band 1, tile 5. Home in band 2, tile 7. Dock in band 2, tile 8. Home in band 2, tile 9. Dock in band 4, tile 9."
+  point(tab, 2, 8)
+  expect card(tab) == ["New farm", "In band 3, tile 9, door north"]
+  expect tab.texts(css(".events li"))[0] == "in 5 Meets a home, gives 6 food"
+  expect outlook(tab) == "With this farm, you finish on turn 14."
+  click_here(tab)
+  expect figures(tab)[1] == "0"
+  expect tab.texts(css(".marks .star")) == [9, 10, 13, 14].map(turn => "A star on turn {turn}")
+  tab.click("Run")
+  expect becomes_true(60s, () => tab.is_visible("Done on turn 14, for a gold medal."))
+  expect tab.is_visible("You charted the Kite") and tab.is_visible("Next charter")
 }
