@@ -68,7 +68,16 @@ view MooredCard(placed: Placed) {
   <Stores district={district}/>
   if session.is_playing {
     <Forecast>
-      view line(coming) { <LineButton id={district.id} coming={coming}/> }
+      view line(coming) {
+        <PickingButton
+          id={district.id}
+          class="plain"
+          aria-current={session.game.turn + coming.in_turns == looking.chosen_turn}
+          on.press={looking.look_at(session.game.turn + coming.in_turns)}
+        >
+          <Line coming={coming}/>
+        </PickingButton>
+      }
     </Forecast>
   }
 }
@@ -167,17 +176,6 @@ view Forecast(line: view(Event)) {
 
 view Line(coming: Event) {
   <b>"in {coming.in_turns}"</b>" "<span>{wording.happening(coming.happening)}</span>
-}
-
-view LineButton(id: Int, coming: Event) {
-  <PickingButton
-    id={id}
-    class="plain"
-    aria-current={session.game.turn + coming.in_turns == looking.chosen_turn}
-    on.press={looking.look_at(session.game.turn + coming.in_turns)}
-  >
-    <Line coming={coming}/>
-  </PickingButton>
 }
 
 view MoveButtons(district: District, today: Spot) {

@@ -2,7 +2,7 @@
 // and when it's thrown.
 import ./district { Climate, Facing, Good, Kind }
 import ./game { Game, Report }
-import ./passing { Load, Throw, loads, passed, stays_over, throw_of }
+import ./passing { Load, Throw, loads, passed, stays_over, throw_onto }
 import ./sky { Sky, Spot, column_count }
 import ./storm { keeps_everyone }
 import ./trade { Crossing, are_aligned, partners }
@@ -101,7 +101,7 @@ fn happenings(report: Report, id: Int) -> List<Happening> {
   proof keeps_everyone(report.storm, report.slid, id)
   spot = report.blown.find(id) else return []
   met = meetings(report, spot)
-  throw = throw_of(id, report.slid, report.blown) else return met
+  throw = throw_onto(spot, report.slid, report.blown) else return met
   [Happening.thrown(throw)] + met
 }
 

@@ -1,7 +1,7 @@
 // The whole game on each turn from today to its end, if the player only passes.
 import ./district { Climate, Facing, Kind }
 import ./game { Game, Report }
-import ./passing { Load, Throw, loads, passed, throw_of }
+import ./passing { Load, Throw, loads, passed, throw_onto }
 import ./sky { Sky, Spot, all_spots, column_count, have_same_weather }
 import ./trade { are_aligned, partners }
 
@@ -183,7 +183,8 @@ pub fn Future.throws(self, id: Int, turn: Int) -> List<(Int, Throw)> {
       }
     }
 
-    throw = throw_of(id, @days[index - 1].sky, @days[index].sky) else continue
+    spot = @days[index].sky.find(id) else continue
+    throw = throw_onto(spot, @days[index - 1].sky, @days[index].sky) else continue
     found.push((@days[index].turn, throw))
   }
 

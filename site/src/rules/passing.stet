@@ -21,10 +21,10 @@ pub proof fn stays_over(game: Game, last: Int, turns: Int) {
 
 pub data Throw { toward: Facing, into: Climate }
 
-// The throw that took a district to another band, if one did. The skies are at most a turn apart.
-pub fn throw_of(id: Int, before: Sky, after: Sky) -> Throw? {
-  from = try before.find(id)
-  to = try after.find(id)
+// The throw that brought the district that's on `to`, if one did. The skies are at most a turn
+// apart.
+pub fn throw_onto(to: Spot, before: Sky, after: Sky) -> Throw? {
+  from = try before.find(try after.at(to)?.id)
   if to.row == from.row { return none }
   toward = if to.row < from.row { Facing.north } else { Facing.south }
   Throw { toward, into: after.bands[to.row].climate }
